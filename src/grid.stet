@@ -1,0 +1,159 @@
+// Squares, directions, and sets of squares. The sets are rows of bits, since making one puzzle
+// means solving thousands.
+
+// No grid has more rows or columns than this.
+pub const side = 16
+
+// x counts columns from the left, and y counts rows from the top.
+pub data Square { x: Int, y: Int }
+
+pub table Direction | dx: Int | dy: Int {
+  up                | 0       | -1
+  right             | 1       | 0
+  down              | 0       | 1
+  left              | -1      | 0
+}
+
+pub table Direction.opposite(self) -> Direction {
+  :up    => :down
+  :right => :left
+  :down  => :up
+  :left  => :right
+}
+
+pub fn Square.next(self, direction: Direction) -> Square {
+  Square { x: @x + direction.dx, y: @y + direction.dy }
+}
+
+// The column's letter and the row's number, as in "C4".
+pub fn Square.name(self) -> Text { "{Char(u8('A' + @x))}{@y + 1}" }
+
+pub type Squares { rows: [u16; side] = [0; side] }
+
+pub fn Squares.new() -> Squares { Squares {} }
+
+pub fn Squares.of(squares: [Square]) -> Squares {
+  var set = Squares()
+  for square in squares { set.add(square) }
+  set
+}
+
+// Every square of a grid of this size.
+pub fn Squares.rectangle(width: Int, height: Int) -> Squares {
+  require 0 <= width <= side and 0 <= height <= side
+
+  var set = Squares()
+  for y in 0..height { set.rows[y] = u16((1 << width) - 1) }
+  set
+}
+
+// The squares that hold one of `marks` in a picture with a line for each row.
+pub fn Squares.marked(picture: Str, marks: Str) -> Squares {
+  var set = Squares()
+  for y, line in picture.lines() {
+    for x, mark in line.bytes {
+      if marks.bytes.has(mark) { set.add(Square { x, y }) }
+    }
+  }
+
+  set
+}
+
+pub fn Squares.has(self, square: Square) -> Bool {
+  0 <= square.x < side and 0 <= square.y < side and ((@rows[square.y] >> square.x) & 1) == 1
+}
+
+pub fn Squares.add(edit self, square: Square) {
+  require 0 <= square.x < side and 0 <= square.y < side
+
+  @rows[square.y] |= u16(1) << square.x
+}
+
+pub fn Squares.is_empty(self) -> Bool { self == Squares() }
+
+pub fn Squares.size(self) -> Int { @rows.sum(row => row.count_ones()) }
+
+// The squares in reading order.
+pub fn Squares.list(self) -> List<Square> {
+  var squares = List<Square>()
+  for y, row in @rows {
+    var rest = row
+    while rest != 0 {
+      squares.push(Square { x: rest.trailing_zeros(), y })
+      rest &= rest - 1
+    }
+  }
+
+  squares
+}
+
+pub fn Squares.plus(self, other: Squares) -> Squares {
+  var set = self
+  for y in 0..side { set.rows[y] |= other.rows[y] }
+  set
+}
+
+pub fn Squares.minus(self, other: Squares) -> Squares {
+  var set = self
+  for y in 0..side { set.rows[y] &= ~other.rows[y] }
+  set
+}
+
+pub fn Squares.within(self, other: Squares) -> Squares {
+  var set = self
+  for y in 0..side { set.rows[y] &= other.rows[y] }
+  set
+}
+
+pub fn Squares.covers(self, other: Squares) -> Bool { other.minus(self).is_empty() }
+
+pub fn Squares.meets(self, other: Squares) -> Bool { not @within(other).is_empty() }
+
+// Moves every square one step. Those that leave the largest grid are dropped.
+pub fn Squares.shifted(self, direction: Direction) -> Squares {
+  var set = Squares()
+  match direction {
+    :up => for y in 1..side { set.rows[y - 1] = @rows[y] }
+    :down => for y in 1..side { set.rows[y] = @rows[y - 1] }
+    :left => for y in 0..side { set.rows[y] = @rows[y] >> 1 }
+    :right => for y in 0..side { set.rows[y] = @rows[y] <<% 1 }
+  }
+
+  set
+}
+
+// The squares that these would pass through if they slid away in this direction.
+pub fn Squares.path(self, direction: Direction) -> Squares {
+  var path = Squares(), moving = self
+  for _ in 1..side {
+    moving = moving.shifted(direction)
+    path = path.plus(moving)
+  }
+
+  path
+}
+
+// The squares that would strike one of these if they slid away in this direction.
+pub fn Squares.shadow(self, direction: Direction) -> Squares { @path(direction.opposite()) }
+
+// The squares outside the set that share a side with it.
+pub fn Squares.border(self) -> Squares {
+  across = @shifted(:left).plus(@shifted(:right))
+  across.plus(@shifted(:up)).plus(@shifted(:down)).minus(self)
+}
+
+// These squares, and all of `through` that's joined to them side by side.
+pub fn Squares.flood(self, through: Squares) -> Squares {
+  var reached = self
+  loop {
+    more = reached.border().within(through)
+    if more.is_empty() { return reached }
+    reached = reached.plus(more)
+  }
+}
+
+pub fn union(sets: [Squares]) -> Squares {
+  var all = Squares()
+  for set in sets { all = all.plus(set) }
+  all
+}
