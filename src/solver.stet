@@ -7,15 +7,21 @@ import ./puzzle { Puzzle }
 pub type Grade = easy | medium | hard
 
 // In the order that they're tried.
-pub table Reason  | grade: Grade {
-  strikes_buffalo | :easy
-  only_taker      | :easy
-  just_enough     | :easy
-  too_far         | :easy
-  one_way         | :easy
-  strikes_waiting | :easy
-  in_the_way      | :easy
+pub table Reason    | grade: Grade {
+  strikes_buffalo   | :easy
+  only_taker        | :easy
+  just_enough       | :easy
+  too_far           | :easy
+  one_way           | :easy
+  strikes_waiting   | :easy
+  in_the_way        | :easy
+  bottleneck        | :medium
+  behind_later_clay | :medium
+  few_shapes        | :hard
 }
+
+// The most shapes of one piece that a person is asked to compare.
+pub const max_shapes = 4
 
 // What a piece is found to take, and what it's found to be unable to have.
 data Finding { takes: Squares = Squares(), loses: Squares = Squares() }
@@ -75,6 +81,64 @@ fn Outline.reach(self) -> Squares {
 // The squares that it could grow into next, from the part that's joined to its thumbprint.
 fn Outline.exits(self) -> Squares { @root.flood(@held).border().within(@possible) }
 
+// Whether there seems to be room for the whole piece.
+fn Outline.has_room(self) -> Bool {
+  reach = @reach()
+  reach.size() >= @size and reach.covers(@held)
+}
+
+fn Outline.without(self, squares: Squares) -> Outline {
+  Outline { ..self, possible: @possible.minus(squares) }
+}
+
+// The squares without which it would have no room.
+fn Outline.bottlenecks(self) -> Squares {
+  open = @possible.minus(@held).list()
+  Squares.of(open.filter(square => not @without(Squares.of([square])).has_room()))
+}
+
+// Adds each shape that the piece could be, but stops once there are more than `max_shapes`.
+fn Outline.list_shapes(self, edit shapes: List<Squares>) {
+  if shapes.size > max_shapes or not @has_room() { return }
+  if @held.size() == @size {
+    shapes.push(@held)
+    return
+  }
+
+  exit = Squares.of(@exits().list()[..1])
+  Outline { ..self, held: @held.plus(exit) }.list_shapes(edit shapes)
+  @without(exit).list_shapes(edit shapes)
+}
+
+// Whether giving a piece this shape leaves room for every other piece, and a taker for every
+// square. It looks no further than that, since following a shape up would be guessing.
+fn leaves_room(puzzle: Puzzle, sheet: Sheet, turn: Int, shape: Squares) -> Bool {
+  swept = shape.path(puzzle.thumbprints[turn].direction)
+  var covered = shape
+  for other, thumbprint in puzzle.thumbprints {
+    if other == turn { continue }
+    barred = shape.plus(if other > turn { swept } else { shape.shadow(thumbprint.direction) })
+    piece = sheet.outline(puzzle, other).without(barred)
+    if barred.meets(piece.held) or not piece.has_room() { return false }
+    covered = covered.plus(piece.reach())
+  }
+
+  covered == puzzle.clay
+}
+
+// If the piece has only a few shapes, finds what the workable ones agree on.
+fn compare_shapes(puzzle: Puzzle, sheet: Sheet, turn: Int) -> Finding {
+  piece = sheet.outline(puzzle, turn)
+  var shapes = List<Squares>()
+  piece.list_shapes(edit shapes)
+  if shapes.size > max_shapes { return Finding {} }
+
+  shapes.retain(shape => leaves_room(puzzle, sheet, turn, shape))
+  var shared = piece.possible
+  for shape in shapes { shared = shared.within(shape) }
+  Finding { takes: shared, loses: piece.possible.minus(grid.union(shapes)) }
+}
+
 fn find(puzzle: Puzzle, sheet: Sheet, reason: Reason, turn: Int) -> Finding {
   piece = sheet.outline(puzzle, turn)
   direction = puzzle.thumbprints[turn].direction
@@ -109,6 +173,12 @@ fn find(puzzle: Puzzle, sheet: Sheet, reason: Reason, turn: Int) -> Finding {
 
       Finding { loses: swept }
     }
+    :bottleneck => Finding { takes: piece.bottlenecks() }
+    :behind_later_clay => {
+      waiting = puzzle.clay.minus(grid.union(sheet.possible[..turn + 1]))
+      Finding { loses: waiting.shadow(direction) }
+    }
+    :few_shapes => compare_shapes(puzzle, sheet, turn)
   }
 }
 
