@@ -1,0 +1,79 @@
+// The buffalo's poses, and the block of clay around one.
+import random
+import ./grid { Square, Squares }
+
+pub type Pose = standing | walking | resting | sleeping
+
+// # is the buffalo, h is the square that its horn hooks over, and b is the clay under its belly.
+fn Pose.picture(self) -> Str {
+  match self {
+    :standing => """
+      #...#.....
+      #####.....
+      .###h.....
+      ..#######.
+      ..########
+      ..########
+      ..##bbb##.
+      ..##...##.
+      """
+    :walking => """
+      ..##.......
+      .##h.......
+      .#########.
+      ###########
+      ##.########
+      ...##bbb##.
+      ...##...##.
+      """
+    :resting => """
+      #...#.....
+      #####.....
+      .###h.....
+      ..######..
+      ..#######.
+      .#########
+      .###bb####
+      """
+    :sleeping => """
+      ....####.
+      #..######
+      #########
+      h########
+      #########
+      .###bb###
+      ........#
+      ......###
+      """
+  }
+}
+
+pub fn Pose.width(self) -> Int { @picture().lines()[0].size }
+pub fn Pose.height(self) -> Int { @picture().lines().size }
+
+// A pose in its grid. `corner` is the top left square of the pose's picture, which faces left
+// unless it's mirrored.
+pub data Block { pose: Pose, is_mirrored: Bool, corner: Square, width: Int, height: Int }
+
+// Puts the pose in a grid of this size, with at least one square of clay on every side.
+pub fn Block.around(pose: Pose, width: Int, height: Int, edit rng: random.Rng) -> Block {
+  require width >= pose.width() + 2 and height >= pose.height() + 2
+
+  // Spare rows go under the buffalo first, where the clay under the belly has to wait.
+  spare_rows = height - pose.height() - 2
+  corner = Square { x: rng.between(1, width - pose.width() - 1), y: 1 + spare_rows / 2 }
+  Block { pose, is_mirrored: rng.chance(0.5), corner, width, height }
+}
+
+fn Block.marked(self, mark: Str) -> Squares {
+  last_column = @pose.width() - 1
+  Squares.of(Squares.marked(@pose.picture(), mark).list().map(square => Square {
+    x: @corner.x + (if @is_mirrored { last_column - square.x } else { square.x }),
+    y: @corner.y + square.y,
+  }))
+}
+
+pub fn Block.buffalo(self) -> Squares { @marked("#") }
+pub fn Block.under_horn(self) -> Squares { @marked("h") }
+pub fn Block.under_belly(self) -> Squares { @marked("b") }
+pub fn Block.clay(self) -> Squares { Squares.rectangle(@width, @height).minus(@buffalo()) }
