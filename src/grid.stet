@@ -124,10 +124,16 @@ pub fn Squares.shifted(self, direction: Direction) -> Squares {
 
 // The squares that these would pass through if they slid away in this direction.
 pub fn Squares.path(self, direction: Direction) -> Squares {
-  var path = Squares(), moving = self
-  for _ in 1..side {
-    moving = moving.shifted(direction)
-    path = path.plus(moving)
+  var path = @shifted(direction)
+  match direction {
+    :up => for y in reverse 1..side { path.rows[y - 1] |= path.rows[y] }
+    :down => for y in 1..side { path.rows[y] |= path.rows[y - 1] }
+    :left => for span in [1, 2, 4, 8] {
+      for edit row in path.rows { row |= row >> span }
+    }
+    :right => for span in [1, 2, 4, 8] {
+      for edit row in path.rows { row |= row <<% span }
+    }
   }
 
   path

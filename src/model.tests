@@ -20,20 +20,18 @@ pub fn read_mold(picture: Str, arrows: Str) -> (Puzzle, List<Squares>) {
   (Puzzle { buffalo: Squares.marked(picture, "#"), clay, thumbprints }, pieces)
 }
 
-fn neighbors(square: Square) -> List<Square> {
+fn stepped(square: Square, direction: Direction) -> Square {
   Square { x, y } = square
-  [Square { x: x - 1, y }, Square { x: x + 1, y }, Square { x, y: y - 1 }, Square { x, y: y + 1 }]
+  match direction {
+    :up => Square { x, y: y - 1 }
+    :right => Square { x: x + 1, y }
+    :down => Square { x, y: y + 1 }
+    :left => Square { x: x - 1, y }
+  }
 }
 
-fn stepped(square: Square, direction: Direction) -> Square {
-  neighbors(square)[
-    match direction {
-      :left => 0
-      :right => 1
-      :up => 2
-      :down => 3
-    }
-  ]
+fn neighbors(square: Square) -> List<Square> {
+  Direction.all.map(direction => stepped(square, direction))
 }
 
 // Whether the squares can be pulled far away without landing on one that's solid.
@@ -106,40 +104,60 @@ fn shapes_for(puzzle: Puzzle, turn: Int) -> List<List<Square>> {
   shapes.keys()
 }
 
-// Takes the next piece out in every way that it can go.
+// One shape that the piece with this turn could have.
+data Option { turn: Int, squares: List<Square> }
+
+// Settles the square that the fewest options cover, in each way that it can be.
 fn search(
   puzzle: Puzzle,
-  shapes: [List<List<Square>>],
-  edit gone: List<Squares>,
-  edit left: Set<Square>,
+  options: [Option],
+  left: [Square],
+  edit chosen: List<Squares>,
   edit answers: List<List<Squares>>,
 ) {
-  turn = gone.size
-  if turn == shapes.size {
-    if comes_apart(puzzle, gone) { answers.push(gone) }
+  var counts = Map.of(left, square => (square, 0))
+  for option in options {
+    for square in option.squares { counts.increment(square) }
+  }
+
+  tightest = left.min_by(square => counts[square]) else {
+    if comes_apart(puzzle, chosen) { answers.push(chosen) }
     return
   }
 
-  for shape in shapes[turn] {
-    for square in shape { _ = left.swap_remove(square) }
-    if can_pull(shape, puzzle.thumbprints[turn].direction, it => left.has(it)) {
-      // Only shapes that are still whole are worth trying, and they have to cover what's left.
-      rest = shapes.map(options => options.filter(other => other.all(it => left.has(it))))
-      covered = Set.of(rest.flat_map(options => options.flat_map(other => other)))
-      if covered.size == left.size and rest[turn + 1..].all(options => not options.is_empty()) {
-        gone.push(Squares.of(shape))
-        search(puzzle, rest, edit gone, edit left, edit answers)
-        _ = gone.pop()
-      }
-    }
+  for option in options {
+    if not option.squares.has(tightest) { continue }
+    taken = Squares.of(option.squares)
+    chosen[option.turn] = taken
 
-    left.extend(shape)
+    // The clay that this piece would strike, and the clay that would strike it going each way.
+    direction = puzzle.thumbprints[option.turn].direction
+    struck =
+      Squares.of(left.filter(square => not can_pull(option.squares, direction, it => it == square)))
+    striking = Direction.all.map(
+      way => Squares.of(left.filter(square => not can_pull([square], way, it => taken.has(it))))
+    )
+    rest = options.filter(other => {
+      barred = if other.turn > option.turn {
+        struck
+      } else {
+        striking[Int(puzzle.thumbprints[other.turn].direction)]
+      }
+
+      other.squares.all(square => not taken.has(square) and not barred.has(square))
+    })
+
+    search(puzzle, rest, left.filter(square => not taken.has(square)), edit chosen, edit answers)
   }
 }
 
 pub fn every_answer(puzzle: Puzzle) -> List<List<Squares>> {
-  shapes = List.filled_by(puzzle.thumbprints.size, turn => shapes_for(puzzle, turn))
-  var gone = List<Squares>(), left = Set.of(puzzle.clay.list()), answers = List<List<Squares>>()
-  search(puzzle, shapes, edit gone, edit left, edit answers)
+  var options = List<Option>()
+  for turn in 0..puzzle.thumbprints.size {
+    for squares in shapes_for(puzzle, turn) { options.push(Option { turn, squares }) }
+  }
+
+  var chosen = List.filled(puzzle.thumbprints.size, Squares()), answers = List<List<Squares>>()
+  search(puzzle, options, puzzle.clay.list(), edit chosen, edit answers)
   answers
 }

@@ -5,6 +5,7 @@ import ./grid { Square, Squares }
 pub type Pose = standing | walking | resting | sleeping
 
 // # is the buffalo, h is the square that its horn hooks over, and b is the clay under its belly.
+// Each picture has at least two rows below the belly, so that there's room for a piece to wait.
 fn Pose.picture(self) -> Str {
   match self {
     :standing => """
@@ -34,6 +35,7 @@ fn Pose.picture(self) -> Str {
       ..#######.
       .#########
       .###bb####
+      ..........
       """
     :sleeping => """
       ....####.
@@ -43,7 +45,7 @@ fn Pose.picture(self) -> Str {
       #########
       .###bb###
       ........#
-      ......###
+      .......##
       """
   }
 }

@@ -1,0 +1,176 @@
+// Makes puzzles. It cuts the clay into pieces at random, and then moves seams, thumbprints and
+// turns a little at a time, until reasoning of the right grade can find every seam.
+import random
+import ./grid { Direction, Squares }
+import ./poses { Block, Pose }
+import ./puzzle { Mold, Puzzle, Thumbprint }
+import ./solver { Grade, Working }
+
+pub type Number = Int where it >= 0
+
+// All that decides which puzzle is made.
+pub data Order { number: Number, grade: Grade, pose: Pose }
+
+pub data Made { order: Order, block: Block, mold: Mold, working: Working }
+
+// `margin` is the columns and rows of clay around the pose. `hard_steps` is how often the grade's
+// own kind of reasoning has to be needed.
+data Recipe { margin: (Int, Int), largest_piece: Int, hard_steps: Int }
+
+table recipe_for(grade: Grade) -> Recipe {
+  :easy   => Recipe { margin: (2, 2), largest_piece: 8, hard_steps: 0 }
+  :medium => Recipe { margin: (2, 3), largest_piece: 9, hard_steps: 3 }
+  :hard   => Recipe { margin: (3, 3), largest_piece: 11, hard_steps: 3 }
+}
+
+const smallest_piece = 3
+
+// How often the turns have to decide something that sizes and arrows can't.
+const turn_steps = 2
+
+const changes_per_attempt = 3000
+
+fn block_for(pose: Pose, recipe: Recipe, edit rng: random.Rng) -> Block {
+  (columns, rows) = recipe.margin
+  Block.around(pose, pose.width() + columns, pose.height() + rows, edit rng)
+}
+
+// Takes pieces off the outside of the block, each on its turn, so the mold is sure to come apart.
+// Returns none if it leaves a piece that's too small.
+fn cut_at_random(block: Block, recipe: Recipe, edit rng: random.Rng) -> Mold? {
+  buffalo = block.buffalo()
+  var left = block.clay(), thumbprints = List<Thumbprint>(), pieces = List<Squares>()
+  while not left.is_empty() {
+    // Of a few tries, keep the largest that leaves no crumbs.
+    size = rng.between(smallest_piece + 1, recipe.largest_piece)
+    var piece = Squares(), direction = Direction.up
+    for _ in 0..12 {
+      way = Direction.all[rng.below(4)]
+      tried = grow_piece(buffalo, left, way, size, edit rng)
+      if tried.size() > piece.size() and not has_crumbs(left.minus(tried)) {
+        piece = tried
+        direction = way
+      }
+    }
+
+    if piece.size() < smallest_piece { return none }
+    square = try rng.choice(piece.list())
+    thumbprints.push(Thumbprint { square, size: piece.size(), direction })
+    pieces.push(piece)
+    left = left.minus(piece)
+  }
+
+  mold = Mold.of(Puzzle { buffalo, clay: block.clay(), thumbprints }, pieces)
+  mold else panic("a piece was cut that can't slide out")
+}
+
+// Grows a piece of up to `size` squares that can leave now, out of the clay that's left.
+fn grow_piece(
+  buffalo: Squares,
+  left: Squares,
+  direction: Direction,
+  size: Int,
+  edit rng: random.Rng,
+) -> Squares {
+  var piece = Squares()
+  for _ in 0..size {
+    rest = left.minus(piece)
+    free = rest.minus(rest.plus(buffalo).shadow(direction))
+    choices = if piece.is_empty() { free } else { free.within(piece.border()) }
+    piece.add(rng.choice(choices.list()) else break)
+  }
+
+  piece
+}
+
+// Whether some of the clay is cut off in a part that's too small to be a piece.
+fn has_crumbs(clay: Squares) -> Bool {
+  var rest = clay
+  while not rest.is_empty() {
+    lump = Squares.of(rest.list()[..1]).flood(rest)
+    if lump.size() < smallest_piece { return true }
+    rest = rest.minus(lump)
+  }
+
+  false
+}
+
+type Change = move_seam | move_thumbprint | turn_arrow | reorder
+
+// Makes one small change. Returns none if the mold would no longer come apart.
+fn changed(mold: Mold, recipe: Recipe, edit rng: random.Rng) -> Mold? {
+  var thumbprints = mold.puzzle.thumbprints, pieces = mold.pieces
+  turn = rng.below(pieces.size)
+  match Change.all[rng.below(Change.all.size)] {
+    :move_seam => {
+      square = try rng.choice(pieces[turn].border().within(mold.puzzle.clay).list())
+      giver = pieces.find_where(piece => piece.has(square)) else panic("the clay is in no piece")
+      pieces[giver] = pieces[giver].minus(Squares.of([square]))
+      pieces[turn].add(square)
+      thumbprints[giver].size -= 1
+      thumbprints[turn].size += 1
+      if thumbprints[giver].size < smallest_piece { return none }
+      if thumbprints[turn].size > recipe.largest_piece { return none }
+    }
+    :move_thumbprint => thumbprints[turn].square = try rng.choice(pieces[turn].list())
+    :turn_arrow => thumbprints[turn].direction = Direction.all[rng.below(4)]
+    :reorder => {
+      new_turn = rng.below(pieces.size)
+      thumbprint = thumbprints.remove(turn)
+      thumbprints.insert(new_turn, thumbprint)
+      piece = pieces.remove(turn)
+      pieces.insert(new_turn, piece)
+    }
+  }
+
+  if thumbprints == mold.puzzle.thumbprints { return none }
+  Mold.of(Puzzle { ..mold.puzzle, thumbprints }, pieces)
+}
+
+// How many squares under the belly have no other piece to wait for.
+fn hasty_squares(block: Block, mold: Mold) -> Int {
+  under_belly = block.under_belly()
+  var count = 0
+  for turn, piece in mold.pieces {
+    path = piece.path(mold.puzzle.thumbprints[turn].direction)
+    if not path.meets(grid.union(mold.pieces[..turn])) { count += piece.within(under_belly).size() }
+  }
+
+  count
+}
+
+// How far this is from being a puzzle of the grade. It's 0 for one that's ready to print.
+fn shortfall(block: Block, mold: Mold, working: Working, grade: Grade) -> Int {
+  own_steps = working.steps.count(step => step.reason.grade == grade)
+  by_turns = working.steps.count(step => step.reason is :strikes_waiting | :in_the_way)
+  missing = max(recipe_for(grade).hard_steps - own_steps, 0) + max(turn_steps - by_turns, 0)
+  working.sheet.doubts() + 4 * missing + 8 * hasty_squares(block, mold)
+}
+
+// Keeps the changes that help, and now and then one that's a little worse, to get out of ruts.
+fn refine(order: Order, block: Block, start: Mold, edit rng: random.Rng) -> Made? {
+  var mold = start, best = Int.max_value()
+  for _ in 0..changes_per_attempt {
+    tried = changed(mold, recipe_for(order.grade), edit rng) else continue
+    working = solver.solve(tried.puzzle, order.grade)
+    score = shortfall(block, tried, working, order.grade)
+    if score == 0 { return Made { order, block, mold: tried, working } }
+    if score <= best or (score - best <= 4 and rng.below(8) == 0) {
+      mold = tried
+      best = score
+    }
+  }
+
+  none
+}
+
+pub fn make(order: Order) -> Made {
+  kind = Int(order.grade) * Pose.all.size + Int(order.pose)
+  var rng = random.stream(order.number, kind)
+  recipe = recipe_for(order.grade)
+  block = block_for(order.pose, recipe, edit rng)
+  loop {
+    start = cut_at_random(block, recipe, edit rng) else continue
+    if refine(order, block, start, edit rng) is some(made) { return made }
+  }
+}
