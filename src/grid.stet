@@ -25,8 +25,10 @@ pub fn Square.next(self, direction: Direction) -> Square {
   Square { x: @x + direction.dx, y: @y + direction.dy }
 }
 
+pub fn column_name(x: Int) -> Text { "{Char(u8('A' + x))}" }
+
 // The column's letter and the row's number, as in "C4".
-pub fn Square.name(self) -> Text { "{Char(u8('A' + @x))}{@y + 1}" }
+pub fn Square.name(self) -> Text { "{column_name(@x)}{@y + 1}" }
 
 pub type Squares { rows: [u16; side] = [0; side] }
 

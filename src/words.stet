@@ -1,0 +1,76 @@
+// The wording of a puzzle's name and of its reasoning.
+import ./grid { Square, Squares }
+import ./maker { Made, Order }
+import ./solver { Step }
+
+// The letters after a turn's number, as in "3rd". Turns count from 0.
+pub fn turn_suffix(turn: Int) -> Str {
+  number = turn + 1
+  if 11 <= number % 100 <= 13 { return "th" }
+  match number % 10 {
+    1 => "st"
+    2 => "nd"
+    3 => "rd"
+    else => "th"
+  }
+}
+
+pub fn caption(order: Order) -> Text { "No. {order.number} · {order.grade} · {order.pose}" }
+
+fn names(squares: Squares) -> Text { squares.list().map(square => square.name()).join(" ") }
+
+// Returns none for a step that can be seen at a glance, of which there are very many.
+fn describe(step: Step) -> Text? {
+  piece = "{step.turn + 1}{turn_suffix(step.turn)} piece"
+  (takes, loses) = (names(step.takes), names(step.loses))
+  match step.reason {
+    :strikes_buffalo | :too_far => none
+    :only_taker => "Only the {piece} can get {takes}."
+    :just_enough => "The {piece} has just enough room, so it takes {takes}."
+    :one_way => "The {piece} can only grow into {takes}."
+    :strikes_waiting => "The {piece} can't have {loses}, or it would strike a waiting piece."
+    :in_the_way => "The {piece} can't have {loses}, or it would block an earlier piece."
+    :bottleneck => "The {piece} can't be finished without {takes}."
+    :behind_later_clay =>
+      "The {piece} can't have {loses}, or it would strike clay that only later pieces can get."
+    :few_shapes => {
+      var text = "The {piece} has only a few shapes. Of those that leave the others room,"
+      if not takes.is_empty() { text += " all have {takes}" }
+      if not takes.is_empty() and not loses.is_empty() { text += ", and" }
+      if not loses.is_empty() { text += " none has {loses}" }
+      text + "."
+    }
+  }
+}
+
+// The grid, with each square's turn. The buffalo's squares have a #.
+fn answer_table(made: Made) -> Text {
+  var text = "   "
+  for x in 0..made.block.width { text += grid.column_name(x).pad_start(3) }
+  for y in 0..made.block.height {
+    text += "\n" + "{y + 1}".pad_start(2) + " "
+    for x in 0..made.block.width {
+      owner = made.mold.pieces.find_where(piece => piece.has(Square { x, y }))
+      text += (if owner is some(turn) { "{turn + 1}" } else { "#" }).pad_start(3)
+    }
+  }
+
+  text
+}
+
+pub fn walkthrough(made: Made) -> Text {
+  steps = made.working.steps.filter_map(step => describe(step))
+  """
+    Let the Buffalo Go · {caption(made.order)}
+
+    Throughout, a piece can't get a square that's too far from its thumbprint, or one from which it
+    would strike the buffalo.
+
+    {steps.join("\n")}
+
+    Each square's turn to leave:
+
+    {answer_table(made)}
+
+    """
+}
