@@ -2,7 +2,7 @@
 // turns a little at a time, until reasoning of the right grade can find every seam.
 import random
 import ./grid { Direction, Squares }
-import ./poses { Block, Pose }
+import ./poses { Block, Margin, Pose }
 import ./puzzle { Mold, Puzzle, Thumbprint }
 import ./solver { Grade, Working }
 
@@ -13,14 +13,13 @@ pub data Order { number: Number, grade: Grade, pose: Pose }
 
 pub data Made { order: Order, block: Block, mold: Mold, working: Working }
 
-// `margin` is the columns and rows of clay around the pose. `hard_steps` is how often the grade's
-// own kind of reasoning has to be needed.
-data Recipe { margin: (Int, Int), largest_piece: Int, hard_steps: Int }
+// `hard_steps` is how often the grade's own kind of reasoning has to be needed.
+data Recipe { margin: Margin, largest_piece: Int, hard_steps: Int }
 
 table recipe_for(grade: Grade) -> Recipe {
-  :easy   => Recipe { margin: (2, 2), largest_piece: 8, hard_steps: 0 }
-  :medium => Recipe { margin: (2, 3), largest_piece: 9, hard_steps: 3 }
-  :hard   => Recipe { margin: (3, 3), largest_piece: 11, hard_steps: 3 }
+  :easy   => Recipe { margin: Margin { columns: 2, rows: 2 }, largest_piece: 8, hard_steps: 0 }
+  :medium => Recipe { margin: Margin { columns: 2, rows: 3 }, largest_piece: 9, hard_steps: 3 }
+  :hard   => Recipe { margin: Margin { columns: 3, rows: 3 }, largest_piece: 11, hard_steps: 3 }
 }
 
 const smallest_piece = 3
@@ -29,11 +28,6 @@ const smallest_piece = 3
 const turn_steps = 2
 
 const changes_per_attempt = 3000
-
-fn block_for(pose: Pose, recipe: Recipe, edit rng: random.Rng) -> Block {
-  (columns, rows) = recipe.margin
-  Block.around(pose, pose.width() + columns, pose.height() + rows, edit rng)
-}
 
 // Takes pieces off the outside of the block, each on its turn, so the mold is sure to come apart.
 // Returns none if it leaves a piece that's too small.
@@ -168,7 +162,7 @@ pub fn make(order: Order) -> Made {
   kind = Int(order.grade) * Pose.all.size + Int(order.pose)
   var rng = random.stream(order.number, kind)
   recipe = recipe_for(order.grade)
-  block = block_for(order.pose, recipe, edit rng)
+  block = Block.around(order.pose, recipe.margin, edit rng)
   loop {
     start = cut_at_random(block, recipe, edit rng) else continue
     if refine(order, block, start, edit rng) is some(made) { return made }

@@ -35,7 +35,7 @@ test "every block can be cut into pieces" {
   (pose, grade) = (each(Pose.all), each(Grade.all))
   var rng = random.new(0)
   for _ in 0..8 {
-    block = block_for(pose, recipe_for(grade), edit rng)
+    block = Block.around(pose, recipe_for(grade).margin, edit rng)
     var attempts = 1
     while cut_at_random(block, recipe_for(grade), edit rng) is none {
       attempts += 1

@@ -57,13 +57,14 @@ pub fn Pose.height(self) -> Int { @picture().lines().size }
 // unless it's mirrored.
 pub data Block { pose: Pose, is_mirrored: Bool, corner: Square, width: Int, height: Int }
 
-// Puts the pose in a grid of this size, with at least one square of clay on every side.
-pub fn Block.around(pose: Pose, width: Int, height: Int, edit rng: random.Rng) -> Block {
-  require width >= pose.width() + 2 and height >= pose.height() + 2
+// How many more columns and rows a grid has than its pose.
+pub data Margin { columns: Int, rows: Int } where columns >= 2 and rows >= 2
 
-  // Spare rows go under the buffalo first, where the clay under the belly has to wait.
-  spare_rows = height - pose.height() - 2
-  corner = Square { x: rng.between(1, width - pose.width() - 1), y: 1 + spare_rows / 2 }
+// Puts the pose in a grid, with at least one square of clay on every side.
+pub fn Block.around(pose: Pose, margin: Margin, edit rng: random.Rng) -> Block {
+  // An odd row goes under the buffalo, where the clay under the belly has to wait.
+  corner = Square { x: rng.between(1, margin.columns - 1), y: margin.rows / 2 }
+  (width, height) = (pose.width() + margin.columns, pose.height() + margin.rows)
   Block { pose, is_mirrored: rng.chance(0.5), corner, width, height }
 }
 

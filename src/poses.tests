@@ -8,7 +8,7 @@ fn ways_out(block: Block, square: Square) -> List<Direction> {
 
 fn block_for(pose: Pose, is_mirrored: Bool) -> Block {
   var rng = random.new(1)
-  Block { ..Block.around(pose, 14, 11, edit rng), is_mirrored }
+  Block { ..Block.around(pose, Margin { columns: 3, rows: 3 }, edit rng), is_mirrored }
 }
 
 test "the buffalo is all one piece, and no clay is locked in" {
@@ -35,6 +35,8 @@ test "the clay under the belly can only go down" {
 
 test "clay surrounds the buffalo" (pose: Pose, seed: Int) {
   var rng = random.new(seed)
-  block = Block.around(pose, 13, 10, edit rng)
-  expect block.buffalo().list().all(square => 0 < square.x < 12 and 0 < square.y < 9)
+  block = Block.around(pose, Margin { columns: each(2, 3), rows: each(2, 3) }, edit rng)
+  expect block.buffalo()
+    .list()
+    .all(square => 0 < square.x < block.width - 1 and 0 < square.y < block.height - 1)
 }
