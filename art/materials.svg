@@ -10,4 +10,24 @@
 <filter id="bleed" x="-30%" y="-30%" width="160%" height="160%">
   <feGaussianBlur stdDeviation="4"/>
 </filter>
+<!-- Modeled by hand, and a little rough to the touch. -->
+<filter id="clay" x="-5%" y="-5%" width="110%" height="110%" color-interpolation-filters="sRGB">
+  <feTurbulence type="fractalNoise" baseFrequency="0.025" numOctaves="2" seed="5" result="waver"/>
+  <feDisplacementMap in="SourceGraphic" in2="waver" scale="7" xChannelSelector="R" yChannelSelector="G" result="body"/>
+  <feTurbulence type="fractalNoise" baseFrequency="0.014" numOctaves="6" seed="2"/>
+  <feColorMatrix values="0 0 0 0 1  0 0 0 0 0.94  0 0 0 0 0.84  0.9 0 0 0 -0.34"/>
+  <feComposite in2="body" operator="atop"/>
+</filter>
 </defs>
+<style>
+.far { fill: currentColor }
+.horn { fill: #e6d8bd }
+.muzzle { fill: #d8b39c }
+.dark { fill: #3a2a22 }
+.pale { fill: #ecc9b2; stroke: none }
+.glint { fill: #fff; stroke: none }
+.light { fill: #fff; opacity: 0.13; stroke: none }
+.shade { fill: #000; opacity: 0.14; stroke: none }
+.line { fill: none }
+.fine { fill: none; stroke-width: 3; opacity: 0.5 }
+</style>

@@ -1,0 +1,58 @@
+// Draws the buffalo. Each drawing in art/ is laid out on the squares of its pose's picture.
+import markup
+import ./grid
+import ./paint { unit }
+import ./poses { Block, Pose }
+
+const standing: Html = embed "../art/standing.svg"
+const walking: Html = embed "../art/walking.svg"
+const resting: Html = embed "../art/resting.svg"
+const sleeping: Html = embed "../art/sleeping.svg"
+const face: Html = embed "../art/face.svg"
+const open_eyes: Html = embed "../art/open_eyes.svg"
+const shut_eyes: Html = embed "../art/shut_eyes.svg"
+
+// `far` is for the legs on the far side.
+pub table Clay | near: Literal | far: Literal {
+  terracotta   | "#b0633d"     | "#86462c"
+  river_gray   | "#6f7378"     | "#4e5157"
+  umber        | "#83604a"     | "#5f4334"
+}
+
+fn drawing(pose: Pose) -> Html {
+  match pose {
+    :standing => "{standing}{face}{open_eyes}"
+    :walking => walking
+    :resting => "{resting}{face}{open_eyes}"
+    :sleeping => "{sleeping}<g transform='translate(0 {unit})'>{face}{shut_eyes}</g>"
+  }
+}
+
+fn in_clay(parts: Html, clay: Clay) -> Html {
+  """
+    <g fill="{clay.near}" color="{clay.far}" stroke="#3a2a22" stroke-width="5" stroke-linejoin="round" stroke-linecap="round">
+    {parts}</g>
+
+    """
+}
+
+// The transform that puts the pose's drawing on its squares.
+fn placement(block: Block) -> Text {
+  top = block.corner.y * unit
+  if block.is_mirrored {
+    "translate({(block.corner.x + block.pose.width()) * unit} {top}) scale(-1 1)"
+  } else {
+    "translate({block.corner.x * unit} {top})"
+  }
+}
+
+pub fn buffalo(block: Block, clay: Clay) -> Html {
+  "<g transform='{placement(block)}' filter='url(#clay)'>{in_clay(drawing(block.pose), clay)}</g>\n"
+}
+
+test "a mirrored drawing covers the same columns, from the other side" {
+  corner = grid.Square { x: 2, y: 1 }
+  block = Block { pose: :standing, is_mirrored: false, corner, width: 13, height: 10 }
+  expect placement(block) == "translate(200 100)"
+  expect placement(Block { ..block, is_mirrored: true }) == "translate(1200 100) scale(-1 1)"
+}
