@@ -15,7 +15,7 @@
   <feTurbulence type="fractalNoise" baseFrequency="0.025" numOctaves="2" seed="5" result="waver"/>
   <feDisplacementMap in="SourceGraphic" in2="waver" scale="7" xChannelSelector="R" yChannelSelector="G" result="body"/>
   <feTurbulence type="fractalNoise" baseFrequency="0.014" numOctaves="6" seed="2"/>
-  <feColorMatrix values="0 0 0 0 1  0 0 0 0 0.94  0 0 0 0 0.84  0.9 0 0 0 -0.34"/>
+  <feColorMatrix values="0 0 0 0 1  0 0 0 0 0.94  0 0 0 0 0.84  0.55 0 0 0 -0.2"/>
   <feComposite in2="body" operator="atop"/>
 </filter>
 </defs>

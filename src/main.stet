@@ -3,6 +3,7 @@ import cli
 import io
 import ./maker { Number, Order }
 import ./poses { Pose }
+import ./puzzle_page
 import ./solver { Grade }
 import ./words
 
@@ -10,7 +11,22 @@ import ./words
 data Options { command: Command }
 
 type Command =
+  | make(Make)        // save puzzles as SVG pages
   | explain(Explain)  // print the reasoning that solves a puzzle, step by step
+
+type Count = Int where it >= 1
+
+data Make {
+  folder: cli.File,      // where to save the pages
+  number: Number?,       // the first puzzle's number (random by default)
+  count: Count = 1,      // how many puzzles to make, with consecutive numbers
+  grade: Grade = :easy,  // the reasoning needed
+  pose: Pose?,           // the buffalo's pose, which otherwise goes by the number
+}
+  where count - 1 <= Int.max_value() - (number else largest_random_number),
+    "the numbers are too large"
+
+const largest_random_number = 999_999
 
 data Explain {
   number: Number,        // the number on the puzzle's page
@@ -19,6 +35,14 @@ data Explain {
 }
 
 Options is cli.Cli { command as "COMMAND" }
+
+Make is cli.Cli {
+  folder as "FOLDER",
+  number as "-n --number",
+  count as "-c --count",
+  grade as "-g --grade",
+  pose as "-p --pose"
+}
 
 Explain is cli.Cli {
   number as "NUMBER", grade as "-g --grade", pose as "-p --pose"
@@ -29,16 +53,37 @@ fn order_for(number: Number, grade: Grade, pose: Pose?) -> Order {
   Order { number, grade, pose: pose else Pose.all[number % Pose.all.size] }
 }
 
+fn save_page(folder: Path, name: Str, svg: Str) {
+  io.save("{folder}/{name}", svg)
+  io.write_stdout("{name}\n")
+}
+
+fn make(options: Make) {
+  folder = options.folder.path()
+  io.make_folders(folder)
+  first = options.number else Random.below(largest_random_number + 1)
+  for index in 0..options.count {
+    order = order_for(first + index, options.grade, options.pose)
+    made = maker.make(order)
+    name = "buffalo-{order.number}-{order.grade}-{order.pose}"
+    save_page(folder, "{name}.svg", puzzle_page.draw(order, made.block, made.mold.puzzle))
+  }
+}
+
 fn explain(options: Explain) {
   made = maker.make(order_for(options.number, options.grade, options.pose))
   io.write_stdout(words.walkthrough(made))
 }
 
+fn run(command: Command) {
+  match command {
+    :make(options) => make(options)
+    :explain(options) => explain(options)
+  }
+}
+
 fn main() -> u8 {
   options = cli.read<Options>("buffalo") catch e { return cli.report(e) }
-  match options.command {
-    :explain(request) => explain(request) catch e { return io.report(1, "buffalo: {e}") }
-  }
-
+  run(options.command) catch e { return io.report(1, "buffalo: {e}") }
   0
 }

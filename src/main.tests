@@ -1,5 +1,5 @@
 // These tests run the real main on a simulated machine.
-import server/scenarios { run_command }
+import server/scenarios { CommandResult, read_file, run_command, write_file }
 
 fn with_tool(scene: fn()) { scenarios.run(main, autostart: false, scene) }
 
@@ -13,8 +13,39 @@ test "explain gives the reasoning and then the answer" with scenarios {
   })
 }
 
+test "make saves the pages of consecutive puzzles, and names them" with scenarios {
+  with_tool(() => {
+    names = ["buffalo-3-easy-sleeping.svg", "buffalo-4-easy-standing.svg"]
+    expect run_command("make new/out -n 3 -c 2")
+      == CommandResult { stdout: names.join("\n") + "\n" }
+    for name in names {
+      expect read_file("new/out/{name}") is some(svg) and svg.ends_with("</svg>\n")
+    }
+
+    expect run_command("make again -n 3 -p sleeping").exit_code == 0
+    expect read_file("again/{names[0]}") == read_file("new/out/{names[0]}")
+  })
+}
+
+test "a folder that can't be made is reported" with scenarios {
+  with_tool(() => {
+    write_file("taken", "a file")
+    result = run_command("make taken -n 3")
+    expect result.exit_code == 1 and result.stdout == "" and result.stderr.contains("taken")
+  })
+}
+
 test "a wrong command line is refused" with scenarios {
-  arguments = each("", "explain", "explain -1", "explain 1 -g fiendish", "explain 1 -p flying")
+  arguments = each(
+    "",
+    "explain",
+    "explain -1",
+    "explain 1 -g fiendish",
+    "explain 1 -p flying",
+    "make",
+    "make out -c 0",
+    "make out -n 9223372036854775807 -c 2",
+  )
   with_tool(() => {
     result = run_command(arguments)
     expect result.exit_code == 2 and result.stdout == "" and result.stderr != ""

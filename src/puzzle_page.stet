@@ -1,0 +1,72 @@
+// The page to be solved. It's never given the answer, so it can't give a seam away.
+import markup
+import random
+import ./figure
+import ./grid { Square }
+import ./maker { Order }
+import ./page
+import ./paint { unit }
+import ./poses { Block }
+import ./puzzle { Puzzle, Thumbprint }
+import ./solver { Grade }
+
+const story = """
+  The clay buffalo wants to go down to the Mekong, but its mold has to come apart first.
+  Pencil in the seams, so that every ochre square belongs to a piece.
+  """
+
+const rules = """
+  Each piece is joined side to side, and has one thumbprint. This one marks a piece
+  of 5 squares, which pulls away to the right and is the 2nd to leave.
+  On its turn, a piece slides straight off the grid. No part of it may strike a piece
+  that's still waiting, or the buffalo, which fills every square that isn't ochre.
+  """
+
+table advice(grade: Grade) -> Str {
+  :easy   => "Look for a square that only one piece can get. Mind the turns."
+  :medium => "You'll also need to ask which squares a piece can't be finished without."
+  :hard   => "At times you'll need to sketch a piece's few shapes, and see which leave room."
+}
+
+// The letters over the columns and the numbers beside the rows.
+fn labels(block: Block) -> Html {
+  var texts = List<Html>()
+  for x in 0..block.width {
+    texts.push("<text x='{x * unit + unit / 2}' y='-16'>{grid.column_name(x)}</text>")
+  }
+
+  for y in 0..block.height {
+    texts.push("<text x='-26' y='{y * unit + 58}'>{y + 1}</text>")
+  }
+
+  "<g font-size='22' text-anchor='middle' fill='#8d7760'>{texts}</g>\n"
+}
+
+fn board(order: Order, block: Block, puzzle: Puzzle, edit rng: random.Rng) -> Html {
+  var prints = List<Html>()
+  for turn, print in puzzle.thumbprints { prints.push(page.thumbprint(print, turn, edit rng)) }
+  """
+    {labels(block)}{paint.washes(puzzle.clay, edit rng)}
+    <path d="{paint.rulings(puzzle.clay)}" stroke="#c4a05e" stroke-width="1.5"/>
+    <path d="{paint.outline(puzzle.clay, 0, 8)}" fill="none" stroke="#6b4a33" stroke-width="4"/>
+    {figure.buffalo(block, page.clay_for(order))}{prints}
+    """
+}
+
+pub fn draw(order: Order, block: Block, puzzle: Puzzle) -> Text {
+  var rng = page.brush(order)
+  size = min(1740 / block.width, 1700 / block.height)
+  (left, top) = ((page.width - size * block.width) / 2, 1400 - size * block.height / 2)
+  mold = page.placed(left, top, size, board(order, block, puzzle, edit rng))
+
+  sample = Thumbprint { square: Square { x: 0, y: 0 }, size: 5, direction: :right }
+  legend = page.placed(240, 2385, 170, page.thumbprint(sample, 1, edit rng))
+  closing = "Just one set of seams works, and you never have to guess.\n{advice(order.grade)}"
+  body: Html = """
+    <g text-anchor="middle">{page.paragraph(page.width / 2, 405, story)}</g>
+    <g id="mold">{mold}</g>
+    <g id="rules">{legend}{page.paragraph(460, 2410, rules)}{page.paragraph(460, 2660, closing)}</g>
+
+    """
+  page.document("Let the Buffalo Go", order, body)
+}
