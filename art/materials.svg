@@ -18,6 +18,23 @@
   <feColorMatrix values="0 0 0 0 1  0 0 0 0 0.94  0 0 0 0 0.84  0.55 0 0 0 -0.2"/>
   <feComposite in2="body" operator="atop"/>
 </filter>
+<!-- Turns a drawing into the damp dent that it would leave. -->
+<filter id="hollow" x="-5%" y="-5%" width="110%" height="110%" color-interpolation-filters="sRGB">
+  <feGaussianBlur in="SourceAlpha" stdDeviation="13"/>
+  <feOffset dx="9" dy="13" result="lit"/>
+  <feComposite in="SourceGraphic" in2="lit" operator="in" result="floor"/>
+  <feFlood flood-color="#8d7760"/>
+  <feComposite in="floor" operator="over"/>
+  <feComposite in2="SourceAlpha" operator="in"/>
+</filter>
+<!-- A wash on wet paper, with loose edges. -->
+<filter id="wet" x="-10%" y="-20%" width="120%" height="140%" color-interpolation-filters="sRGB">
+  <feTurbulence type="fractalNoise" baseFrequency="0.006 0.02" numOctaves="4" seed="11" result="waver"/>
+  <feDisplacementMap in="SourceGraphic" in2="waver" scale="46" xChannelSelector="R" yChannelSelector="G" result="paint"/>
+  <feTurbulence type="fractalNoise" baseFrequency="0.003 0.014" numOctaves="5" seed="4"/>
+  <feColorMatrix values="0 0 0 0 0  0 0 0 0 0  0 0 0 0 0  1.3 0 0 0 0.1"/>
+  <feComposite in="paint" operator="in"/>
+</filter>
 </defs>
 <style>
 .far { fill: currentColor }
@@ -30,4 +47,7 @@
 .shade { fill: #000; opacity: 0.14; stroke: none }
 .line { fill: none }
 .fine { fill: none; stroke-width: 3; opacity: 0.5 }
+.impression path, .impression circle { fill: #e6dcca; stroke: #cdbea6 }
+.impression .line, .impression .fine { fill: none }
+.impression .light, .impression .shade, .impression .pale, .impression .glint { display: none }
 </style>

@@ -50,6 +50,16 @@ pub fn buffalo(block: Block, clay: Clay) -> Html {
   "<g transform='{placement(block)}' filter='url(#clay)'>{in_clay(drawing(block.pose), clay)}</g>\n"
 }
 
+// The dent that the buffalo leaves behind.
+pub fn hollow(block: Block) -> Html {
+  "<g class='impression' filter='url(#hollow)'><g transform='{placement(block)}'>{in_clay(drawing(block.pose), :umber)}</g></g>\n"
+}
+
+// The head alone, five squares wide, for a buffalo that's up to its chin in the river.
+pub fn head(clay: Clay) -> Html {
+  "<g filter='url(#clay)'>{in_clay("{face}{shut_eyes}", clay)}</g>\n"
+}
+
 test "a mirrored drawing covers the same columns, from the other side" {
   corner = grid.Square { x: 2, y: 1 }
   block = Block { pose: :standing, is_mirrored: false, corner, width: 13, height: 10 }

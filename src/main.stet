@@ -1,6 +1,7 @@
 // The command line.
 import cli
 import io
+import ./answer_page
 import ./maker { Number, Order }
 import ./poses { Pose }
 import ./puzzle_page
@@ -11,7 +12,7 @@ import ./words
 data Options { command: Command }
 
 type Command =
-  | make(Make)        // save puzzles as SVG pages
+  | make(Make)        // save puzzles and their answers as SVG pages
   | explain(Explain)  // print the reasoning that solves a puzzle, step by step
 
 type Count = Int where it >= 1
@@ -67,6 +68,7 @@ fn make(options: Make) {
     made = maker.make(order)
     name = "buffalo-{order.number}-{order.grade}-{order.pose}"
     save_page(folder, "{name}.svg", puzzle_page.draw(order, made.block, made.mold.puzzle))
+    save_page(folder, "{name}-answer.svg", answer_page.draw(made))
   }
 }
 

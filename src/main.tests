@@ -15,7 +15,10 @@ test "explain gives the reasoning and then the answer" with scenarios {
 
 test "make saves the pages of consecutive puzzles, and names them" with scenarios {
   with_tool(() => {
-    names = ["buffalo-3-easy-sleeping.svg", "buffalo-4-easy-standing.svg"]
+    names = [
+      "buffalo-3-easy-sleeping.svg", "buffalo-3-easy-sleeping-answer.svg",
+      "buffalo-4-easy-standing.svg", "buffalo-4-easy-standing-answer.svg",
+    ]
     expect run_command("make new/out -n 3 -c 2")
       == CommandResult { stdout: names.join("\n") + "\n" }
     for name in names {

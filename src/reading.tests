@@ -15,6 +15,12 @@ fn number(text: Str) -> Int { text.to_int() else panic("{text} isn't a number") 
 
 fn square_at(x: Str, y: Str) -> Square { Square { x: number(x) / 100, y: number(y) / 100 } }
 
+// The two numbers of the first `translate`.
+pub fn translation(svg: Str) -> (Int, Int) {
+  place = between(svg, "translate(", ")").words().list()
+  (number(place[0]), number(place[1]))
+}
+
 pub fn washed_squares(svg: Str) -> Squares {
   Squares.of(after_each(svg, "class=\"wash\"").map(rest => {
     square_at(between(rest, " x=\"", "\""), between(rest, " y=\"", "\""))

@@ -1,0 +1,97 @@
+// The answer: the pieces lying apart around the hollow, and a small grid to check seams against.
+import markup
+import random
+import ./figure
+import ./grid { Squares }
+import ./maker { Made }
+import ./page
+import ./paint { unit }
+import ./puzzle { Thumbprint }
+import ./river
+import ./scatter { Bounds, Point, Scatter }
+
+// The part of the page where the pieces lie.
+const ground = Bounds { left: 130, top: 380, right: 1970, bottom: 2040 }
+
+// A piece as a slab of clay, with a little thickness showing.
+fn slab(piece: Squares, print: Thumbprint, turn: Int, shift: Point, edit rng: random.Rng) -> Html {
+  edge = paint.outline(piece, 0, 12)
+  """
+    <g class="piece" transform="translate({shift.x} {shift.y})">
+    <path d="{edge}" transform="translate(6 11)" fill="#c09a62" fill-rule="evenodd"/>
+    <path d="{edge}" fill="#fcf2da" fill-rule="evenodd"/>
+    {paint.washes(piece, edit rng)}
+    <path d="{edge}" fill="none" stroke="#6b4a33" stroke-width="4"/>
+    {page.thumbprint(print, turn, edit rng)}</g>
+
+    """
+}
+
+fn scene(made: Made, scatter: Scatter, edit rng: random.Rng) -> Html {
+  var parts: List<Html> = [figure.hollow(made.block)]
+  for turn, piece in made.mold.pieces {
+    print = made.mold.puzzle.thumbprints[turn]
+    parts.push(slab(piece, print, turn, scatter.shifts[turn], edit rng))
+  }
+
+  Html.join(parts)
+}
+
+// The mold as it was, with its seams drawn in, and each piece's turn where its thumbprint was.
+fn key(made: Made) -> Html {
+  puzzle = made.mold.puzzle
+  var seams = List<Html>()
+  for turn, piece in made.mold.pieces {
+    square = puzzle.thumbprints[turn].square
+    seams.push("""
+      <path class="seam" d="{paint.outline(piece, 0, 0)}" fill="none" stroke="#3a2a22" stroke-width="9" stroke-linejoin="round"/>
+      <text x="{square.x * unit + unit / 2}" y="{square.y * unit + 72}" font-size="64" text-anchor="middle" fill="#1f3f66">{turn + 1}</text>
+
+      """)
+  }
+
+  """
+    <path d="{paint.outline(puzzle.clay, 0, 0)}" fill="#f8e9c4" fill-rule="evenodd"/>
+    <path d="{paint.rulings(puzzle.clay)}" stroke="#d9bd85" stroke-width="3"/>
+    {figure.buffalo(made.block, page.clay_for(made.order))}{seams}
+    """
+}
+
+pub fn draw(made: Made) -> Text {
+  var rng = page.brush(made.order)
+  layout = scatter.lay_out(made.block, made.mold)
+  Bounds { left, top, right, bottom } = layout.bounds
+  size = min(
+    (ground.right - ground.left) * unit / (right - left),
+    (ground.bottom - ground.top) * unit / (bottom - top),
+  )
+
+  // The scene's origin on the page, which centers it on the ground.
+  x = (ground.left + ground.right - (left + right) * size / unit) / 2
+  y = (ground.top + ground.bottom - (top + bottom) * size / unit) / 2
+  pieces = page.placed(x, y, size, scene(made, layout, edit rng))
+
+  // The river is on the side that the buffalo faces, and the key is on the other.
+  is_mirrored = made.block.is_mirrored
+  gate_x = x + layout.gate.x * size / unit
+  gate = Point {
+    x: if is_mirrored { page.width - gate_x } else { gate_x },
+    y: y + layout.gate.y * size / unit,
+  }
+
+  hoofprints = river.hoofprints(gate, y + (bottom + unit / 3) * size / unit, size)
+  water = river.water(page.clay_for(made.order), edit rng)
+  facing = if is_mirrored { "translate({page.width} 0) scale(-1 1)" } else { "scale(1)" }
+
+  key_size = 46
+  key_width = key_size * made.block.width
+  key_left = if is_mirrored { ground.left } else { ground.right - key_width }
+  body: Html = """
+    <g id="scene">{pieces}</g>
+    <g id="bank" transform="{facing}">{water}{hoofprints}</g>
+    <g id="key">{page.placed(key_left, 2230, key_size, key(made))}</g>
+    <text x="{key_left + key_width / 2}" y="2205" font-size="34" font-style="italic" text-anchor="middle">The seams, and each piece's turn</text>
+
+    """
+  page.document("Down to the Mekong", made.order, body)
+}
