@@ -11,6 +11,48 @@ pub data Puzzle { buffalo: Squares, clay: Squares, thumbprints: List<Thumbprint>
 pub type Mold { pub readonly puzzle: Puzzle, pub readonly pieces: List<Squares> }
   claim is_answer(@puzzle, @pieces)
 
+// Whether the piece, once it has slid this far, shares a square with the obstacle.
+spec fn strikes(piece: Squares, direction: Direction, distance: Size, obstacle: Squares) -> Bool {
+  any y in 0..side {
+    any x in 0..side {
+      piece.has(Square { x, y })
+        and obstacle.has(Square { x: x + direction.dx * distance, y: y + direction.dy * distance })
+    }
+  }
+}
+
+// However far a piece is pulled, it never breaks the buffalo.
+pub proof fn buffalo_is_never_struck(mold: Mold, turn: Size, distance: Size) {
+  require turn < mold.pieces.size and distance >= 1
+
+  spec direction = mold.puzzle.thumbprints[turn].direction
+  claim not strikes(mold.pieces[turn], direction, distance, mold.puzzle.buffalo)
+}
+
+// Nor does it strike a piece that's still waiting.
+pub proof fn waiting_piece_is_never_struck(mold: Mold, turn: Size, later: Size, distance: Size) {
+  require turn < later < mold.pieces.size and distance >= 1
+
+  spec direction = mold.puzzle.thumbprints[turn].direction
+  claim not strikes(mold.pieces[turn], direction, distance, mold.pieces[later])
+
+  prove mold.pieces[turn + 1..][later - turn - 1] == mold.pieces[later]
+  prove slides_out(mold.puzzle.buffalo, mold.pieces, turn, direction)
+}
+
+// No clay is left on the buffalo, no square is in two pieces, and no piece has anything but clay.
+pub proof fn every_square_has_one_piece(mold: Mold, square: Square) {
+  claim mold.pieces.count(piece => piece.has(square))
+    == (if mold.puzzle.clay.has(square) { 1 } else { 0 })
+}
+
+pub proof fn pieces_match_thumbprints(mold: Mold) {
+  claim mold.pieces.size == mold.puzzle.thumbprints.size
+  claim every turn, thumbprint in mold.puzzle.thumbprints {
+    mold.pieces[turn].has(thumbprint.square) and mold.pieces[turn].size() == thumbprint.size
+  }
+}
+
 pub fn Mold.of(puzzle: Puzzle, pieces: [Squares]) -> Mold? {
   claim (result is not none) == is_answer(puzzle, pieces)
   claim if result is some(mold) { mold.puzzle == puzzle and mold.pieces == pieces }
