@@ -37,6 +37,9 @@
 </filter>
 </defs>
 <style>
+/* A browser prints the page on one sheet, whatever the paper's size. */
+@page { margin: 0 }
+@media print { svg { width: 100%; height: 100% } }
 .far { fill: currentColor }
 .horn { fill: #e6d8bd }
 .muzzle { fill: #d8b39c }
