@@ -17,3 +17,18 @@
    lie apart, clear of the hollow and the hoofprints.
 6. My pencil shows clearly over the paint.
 7. The same number, grade and pose always give me the same puzzle.
+
+## Other rules
+- A square is all buffalo or all clay. The bare paper around the drawing counts as buffalo.
+- A piece may slide through the place of one that has already gone.
+- Pieces have at least 3 squares, and at most 8, 9 or 11 by grade. No reasoning relies on that.
+- Harder grades have a slightly larger grid.
+- In every puzzle the turns rule something out at least twice, when sizes and arrows alone are stuck.
+  A medium or hard one uses its own kind of reasoning at least three times.
+- "The clay under the belly waits" means that each piece with a square right under the belly has an
+  earlier piece in its path.
+- Unless a pose is chosen, consecutive numbers go through the four poses. The number also picks the
+  buffalo's color. A number that the program picks is below a million.
+- On the answer page each piece has moved the way of its arrow, but may also be nudged aside to make room.
+- `make` creates its folder, and replaces pages of the same name. It exits with 1 if it can't save, and
+  keeps the pages that it has saved. A wrong command line exits with 2.
