@@ -1,4 +1,5 @@
 import ./model
+import ./samples
 
 // Checks all that's promised of a puzzle, by the model wherever it can.
 fn expect_sound(made: Made) {
@@ -24,9 +25,13 @@ fn expect_sound(made: Made) {
   }
 }
 
-test "a puzzle has one answer, needs its grade's reasoning, and makes the belly wait" {
+test "a puzzle is as first printed, has one answer, needs its grade, and makes the belly wait" {
   set_time_limit(120s)
-  expect_sound(make(Order { number: 1, grade: each(Grade.all), pose: each(Pose.all) }))
+  sample = samples.all[each(0..samples.all.size)]
+  made = make(sample.order)
+  expect made.block == sample.block()
+  expect made.mold == sample.mold()
+  expect_sound(made)
 }
 
 // The search for a puzzle starts again until it succeeds, so it would never end for a pose that
