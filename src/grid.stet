@@ -1,5 +1,6 @@
 // Squares, directions, and sets of squares. The sets are rows of bits, since making one puzzle
 // means solving thousands.
+part proofs/grid
 
 // No grid has more rows or columns than this.
 pub const side = 16
@@ -25,6 +26,24 @@ pub fn Square.next(self, direction: Direction) -> Square {
   Square { x: @x + direction.dx, y: @y + direction.dy }
 }
 
+pub spec fn is_on_grid(square: Square) -> Bool { 0 <= square.x < side and 0 <= square.y < side }
+
+// Whether the two squares share a side.
+pub spec fn are_neighbors(a: Square, b: Square) -> Bool {
+  (a.y == b.y and (a.x == b.x + 1 or b.x == a.x + 1))
+    or (a.x == b.x and (a.y == b.y + 1 or b.y == a.y + 1))
+}
+
+// Whether a square that slid away from `start` would pass through `square`.
+pub spec fn is_ahead(square: Square, start: Square, direction: Direction) -> Bool {
+  match direction {
+    :up => square.x == start.x and square.y < start.y
+    :down => square.x == start.x and square.y > start.y
+    :left => square.y == start.y and square.x < start.x
+    :right => square.y == start.y and square.x > start.x
+  }
+}
+
 pub fn column_name(x: Int) -> Text { "{Char(u8('A' + x))}" }
 
 // The column's letter and the row's number, as in "C4".
@@ -32,9 +51,15 @@ pub fn Square.name(self) -> Text { "{column_name(@x)}{@y + 1}" }
 
 pub type Squares { rows: [u16; side] = [0; side] }
 
-pub fn Squares.new() -> Squares { Squares {} }
+pub fn Squares.new() -> Squares {
+  claim every square: Square { not result.has(square) }
+
+  Squares {}
+}
 
 pub fn Squares.of(squares: [Square]) -> Squares {
+  claim every square: Square { result.has(square) == squares.has(square) }
+
   var set = Squares()
   for square in squares { set.add(square) }
   set
@@ -67,20 +92,60 @@ pub fn Squares.has(self, square: Square) -> Bool {
 
 pub fn Squares.add(edit self, square: Square) {
   require 0 <= square.x < side and 0 <= square.y < side
+  claim every other: Square { @has(other) == (other == square or (old self).has(other)) }
 
   @rows[square.y] |= u16(1) << square.x
 }
 
-pub fn Squares.is_empty(self) -> Bool { self == Squares() }
+pub spec fn is_subset(part: Squares, whole: Squares) -> Bool {
+  every square: Square {
+    if part.has(square) { whole.has(square) }
+  }
+}
 
-pub fn Squares.size(self) -> Int { @rows.sum(row => row.count_ones()) }
+// How many squares the set has, counted one by one.
+pub spec fn area(set: Squares) -> Int {
+  opaque
+
+  claim 0 <= result <= side * side
+
+  range_list(0, side).sum(y => range_list(0, side).count(x => set.has(Square { x, y })))
+}
+
+pub fn Squares.is_empty(self) -> Bool {
+  claim result == every square: Square { not @has(square) }
+
+  proof same_squares(self, Squares())
+  self == Squares()
+}
+
+pub fn Squares.size(self) -> Int {
+  claim result == area(self)
+
+  proof area_counts_bits(self)
+  @rows.sum(row => row.count_ones())
+}
 
 // The squares in reading order.
 pub fn Squares.list(self) -> List<Square> {
+  claim every square: Square { result.has(square) == @has(square) }
+
   var squares = List<Square>()
   for y, row in @rows {
+    invariant every square: Square { squares.has(square) == (@has(square) and square.y < y) }
+
     var rest = row
     while rest != 0 {
+      invariant every x in 0..side {
+        if has_column(rest, x) { has_column(row, x) }
+      }
+
+      invariant every square: Square {
+        squares.has(square)
+          == (@has(square) and (square.y < y or (square.y == y and not has_column(rest, square.x))))
+      }
+
+      proof dropping_first_column(rest)
       squares.push(Square { x: rest.trailing_zeros(), y })
       rest &= rest - 1
     }
@@ -90,29 +155,51 @@ pub fn Squares.list(self) -> List<Square> {
 }
 
 pub fn Squares.plus(self, other: Squares) -> Squares {
+  claim every square: Square { result.has(square) == (@has(square) or other.has(square)) }
+
   var set = self
   for y in 0..side { set.rows[y] |= other.rows[y] }
   set
 }
 
 pub fn Squares.minus(self, other: Squares) -> Squares {
+  claim every square: Square {
+    result.has(square) == (@has(square) and not other.has(square))
+  }
+
   var set = self
   for y in 0..side { set.rows[y] &= ~other.rows[y] }
   set
 }
 
 pub fn Squares.within(self, other: Squares) -> Squares {
+  claim every square: Square { result.has(square) == (@has(square) and other.has(square)) }
+
   var set = self
   for y in 0..side { set.rows[y] &= other.rows[y] }
   set
 }
 
-pub fn Squares.covers(self, other: Squares) -> Bool { other.minus(self).is_empty() }
+pub fn Squares.covers(self, other: Squares) -> Bool {
+  claim result == is_subset(other, self)
 
-pub fn Squares.meets(self, other: Squares) -> Bool { not @within(other).is_empty() }
+  other.minus(self).is_empty()
+}
+
+pub fn Squares.meets(self, other: Squares) -> Bool {
+  claim result == any square: Square { @has(square) and other.has(square) }
+
+  not @within(other).is_empty()
+}
 
 // Moves every square one step. Those that leave the largest grid are dropped.
 pub fn Squares.shifted(self, direction: Direction) -> Squares {
+  claim every square: Square {
+    result.has(square)
+      == (is_on_grid(square)
+        and @has(Square { x: square.x - direction.dx, y: square.y - direction.dy }))
+  }
+
   var set = Squares()
   match direction {
     :up => for y in 1..side { set.rows[y - 1] = @rows[y] }
@@ -124,8 +211,17 @@ pub fn Squares.shifted(self, direction: Direction) -> Squares {
   set
 }
 
+// Whether any of the set would pass through the square, if it slid away in this direction.
+pub spec fn sweeps(set: Squares, direction: Direction, square: Square) -> Bool {
+  any start: Square { set.has(start) and is_ahead(square, start, direction) }
+}
+
 // The squares that these would pass through if they slid away in this direction.
 pub fn Squares.path(self, direction: Direction) -> Squares {
+  claim every square: Square {
+    result.has(square) == (is_on_grid(square) and sweeps(self, direction, square))
+  }
+
   var path = @shifted(direction)
   match direction {
     :up => for y in reverse 1..side { path.rows[y - 1] |= path.rows[y] }
@@ -138,14 +234,30 @@ pub fn Squares.path(self, direction: Direction) -> Squares {
     }
   }
 
+  proof swept_rows_are_path(self, direction, path)
   path
 }
 
 // The squares that would strike one of these if they slid away in this direction.
-pub fn Squares.shadow(self, direction: Direction) -> Squares { @path(direction.opposite()) }
+pub fn Squares.shadow(self, direction: Direction) -> Squares {
+  claim every square: Square {
+    result.has(square)
+      == (is_on_grid(square)
+        and any struck: Square { @has(struck) and is_ahead(struck, square, direction) })
+  }
+
+  @path(direction.opposite())
+}
 
 // The squares outside the set that share a side with it.
 pub fn Squares.border(self) -> Squares {
+  claim every square: Square {
+    result.has(square)
+      == (is_on_grid(square)
+        and not @has(square)
+        and any inner: Square { @has(inner) and are_neighbors(inner, square) })
+  }
+
   across = @shifted(:left).plus(@shifted(:right))
   across.plus(@shifted(:up)).plus(@shifted(:down)).minus(self)
 }
@@ -161,6 +273,10 @@ pub fn Squares.flood(self, through: Squares) -> Squares {
 }
 
 pub fn union(sets: [Squares]) -> Squares {
+  claim every square: Square {
+    result.has(square) == any set in sets { set.has(square) }
+  }
+
   var all = Squares()
   for set in sets { all = all.plus(set) }
   all
