@@ -262,10 +262,48 @@ pub fn Squares.border(self) -> Squares {
   across.plus(@shifted(:up)).plus(@shifted(:down)).minus(self)
 }
 
+// Whether no step to a neighbor in `through` leads out of the part.
+pub spec fn is_closed(part: Squares, through: Squares) -> Bool {
+  every inner: Square {
+    every next: Square {
+      if part.has(inner) and through.has(next) and are_neighbors(inner, next) { part.has(next) }
+    }
+  }
+}
+
+// Whether all of the set is joined to `root` side by side: no part with `root` in it is cut off
+// from the rest.
+pub spec fn is_joined(set: Squares, root: Square) -> Bool {
+  opaque
+
+  every part: Squares {
+    if part.has(root) and is_closed(part, set) { is_subset(set, part) }
+  }
+}
+
 // These squares, and all of `through` that's joined to them side by side.
 pub fn Squares.flood(self, through: Squares) -> Squares {
+  claim is_subset(self, result) and is_closed(result, through)
+  claim every square: Square {
+    if result.has(square) { @has(square) or through.has(square) }
+  }
+
+  // It never jumps a gap.
+  claim every part: Squares {
+    if is_subset(self, part) and is_closed(part, through) { is_subset(result, part) }
+  }
+
   var reached = self
   loop {
+    invariant is_subset(self, reached)
+    invariant every square: Square {
+      if reached.has(square) { @has(square) or through.has(square) }
+    }
+
+    invariant every part: Squares {
+      if is_subset(self, part) and is_closed(part, through) { is_subset(reached, part) }
+    }
+
     more = reached.border().within(through)
     if more.is_empty() { return reached }
     reached = reached.plus(more)

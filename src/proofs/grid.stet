@@ -135,3 +135,7 @@ proof fn swept_rows_are_path(set: Squares, direction: Direction, path: Squares) 
     }
   }
 }
+
+pub proof fn closed_part_is_whole(set: Squares, root: Square, part: Squares) {
+  claim if is_joined(set, root) and part.has(root) and is_closed(part, set) { is_subset(set, part) }
+}
