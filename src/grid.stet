@@ -283,6 +283,7 @@ pub spec fn is_joined(set: Squares, root: Square) -> Bool {
 
 // These squares, and all of `through` that's joined to them side by side.
 pub fn Squares.flood(self, through: Squares) -> Squares {
+  claim terminates
   claim is_subset(self, result) and is_closed(result, through)
   claim every square: Square {
     if result.has(square) { @has(square) or through.has(square) }
@@ -295,6 +296,7 @@ pub fn Squares.flood(self, through: Squares) -> Squares {
 
   var reached = self
   loop {
+    decreases side * side - area(reached)
     invariant is_subset(self, reached)
     invariant every square: Square {
       if reached.has(square) { @has(square) or through.has(square) }
@@ -306,6 +308,7 @@ pub fn Squares.flood(self, through: Squares) -> Squares {
 
     more = reached.border().within(through)
     if more.is_empty() { return reached }
+    proof area_of_part(reached, reached.plus(more))
     reached = reached.plus(more)
   }
 }

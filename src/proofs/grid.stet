@@ -139,3 +139,39 @@ proof fn swept_rows_are_path(set: Squares, direction: Direction, path: Squares) 
 pub proof fn closed_part_is_whole(set: Squares, root: Square, part: Squares) {
   claim if is_joined(set, root) and part.has(root) and is_closed(part, set) { is_subset(set, part) }
 }
+
+spec fn row_area(set: Squares, y: Int) -> Int {
+  require 0 <= y < side
+
+  range_list(0, side).count(x => set.has(Square { x, y }))
+}
+
+pub proof fn area_of_empty(set: Squares) {
+  claim (area(set) == 0) == every square: Square { not set.has(square) }
+
+  prove area(set) == range_list(0, side).sum(y => row_area(set, y))
+  prove every square: Square {
+    if set.has(square) { area(set) > 0 }
+  } by {
+    prove range_list(0, side)[square.x] == square.x and range_list(0, side)[square.y] == square.y
+    prove row_area(set, square.y) > 0
+  }
+}
+
+pub proof fn area_of_rest(part: Squares, whole: Squares) {
+  require is_subset(part, whole)
+  claim area(whole) == area(part) + area(whole.minus(part))
+
+  rest = whole.minus(part)
+  prove every y in 0..side { row_area(whole, y) == row_area(part, y) + row_area(rest, y) }
+}
+
+// A part is smaller than the whole, unless it's all of it.
+pub proof fn area_of_part(part: Squares, whole: Squares) {
+  require is_subset(part, whole)
+  claim area(part) < area(whole) or part == whole
+
+  area_of_rest(part, whole)
+  area_of_empty(whole.minus(part))
+  same_squares(part, whole)
+}

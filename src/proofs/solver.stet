@@ -1,0 +1,142 @@
+// Why the solver's reasons hold for every answer.
+part of solver
+
+proof fn pieces_are_apart(mold: Mold, turn: Int, other: Int) {
+  require 0 <= turn < mold.pieces.size, 0 <= other < mold.pieces.size, turn != other
+  claim every square: Square {
+    not (mold.pieces[turn].has(square) and mold.pieces[other].has(square))
+  } by {
+    every_square_has_one_piece(mold, square)
+    count_with(mold.pieces, turn, Squares(), piece => piece.has(square))
+    prove mold.pieces.with_item_at(turn, Squares())[other] == mold.pieces[other]
+  }
+}
+
+proof fn clay_has_an_owner(mold: Mold, square: Square) {
+  claim mold.puzzle.clay.has(square)
+    == any turn in 0..mold.pieces.size { mold.pieces[turn].has(square) }
+
+  every_square_has_one_piece(mold, square)
+}
+
+// A piece is joined to its thumbprint, so it lies within any part that it has no way out of.
+proof fn piece_is_trapped(outline: Outline, piece: Squares, part: Squares) {
+  require outline.admits(piece), is_subset(outline.root, part)
+  claim if is_closed(part, piece) { is_subset(piece, part) }
+
+  prove every root: Square {
+    if outline.root.has(root) and is_joined(piece, root) and is_closed(part, piece) {
+      is_subset(piece, part)
+    }
+  } by {
+    grid.closed_part_is_whole(piece, root, part)
+  }
+}
+
+// The squares of the piece that are neither held nor reached yet.
+spec fn Outline.unreached(self, piece: Squares, reached: Squares) -> Squares {
+  piece.minus(@held).minus(reached)
+}
+
+// Until the whole piece is reached, each round of spreading gets to a square that has to be spent.
+proof fn spreading_gains_a_square(
+  outline: Outline,
+  piece: Squares,
+  before: Squares,
+  after: Squares,
+) {
+  require outline.admits(piece), is_subset(outline.root, before), is_closed(before, outline.held)
+  require is_subset(before, after), is_subset(before.border().within(outline.possible), after)
+  claim area(outline.unreached(piece, after)) <= max(area(outline.unreached(piece, before)) - 1, 0)
+
+  grid.area_of_part(outline.unreached(piece, after), outline.unreached(piece, before))
+  if outline.unreached(piece, after) == outline.unreached(piece, before) {
+    prove is_closed(before, piece)
+    piece_is_trapped(outline, piece, before)
+    grid.area_of_empty(outline.unreached(piece, after))
+  }
+}
+
+proof fn pieces_share_clay(mold: Mold) {
+  claim every turn, piece in mold.pieces {
+    every other in 0..mold.pieces.size {
+      if turn != other {
+        every square: Square { not (piece.has(square) and mold.pieces[other].has(square)) }
+      }
+    }
+  } by {
+    pieces_are_apart(mold, turn, other)
+  }
+
+  claim every square: Square {
+    mold.puzzle.clay.has(square)
+      == any turn in 0..mold.pieces.size { mold.pieces[turn].has(square) }
+  } by {
+    clay_has_an_owner(mold, square)
+  }
+}
+
+// Of two pieces, the later one isn't in the earlier one's path.
+proof fn pieces_keep_clear(mold: Mold, turn: Int, other: Int) {
+  require 0 <= turn < mold.pieces.size, 0 <= other < mold.pieces.size, turn != other
+
+  spec piece = mold.pieces[turn]
+  spec thumbprints = mold.puzzle.thumbprints
+  claim not mold.pieces[other].meets(piece)
+  claim if other > turn {
+    not mold.pieces[other].meets(piece.path(thumbprints[turn].direction))
+  }
+
+  claim if other < turn {
+    not mold.pieces[other].meets(piece.shadow(thumbprints[other].direction))
+  }
+
+  pieces_are_apart(mold, turn, other)
+}
+
+proof fn only_taker_gets_it(answer: Mold, sheet: Sheet, turn: Int) {
+  require sheet.admits(answer), 0 <= turn < answer.pieces.size
+
+  spec others = grid.union(sheet.possible[..turn]).plus(grid.union(sheet.possible[turn + 1..]))
+  claim is_subset(sheet.possible[turn].minus(others), answer.pieces[turn])
+
+  pieces_share_clay(answer)
+  prove every earlier in 0..turn { sheet.possible[earlier] == sheet.possible[..turn][earlier] }
+  prove every later in turn + 1..answer.pieces.size {
+    sheet.possible[later] == sheet.possible[turn + 1..][later - turn - 1]
+  }
+}
+
+proof fn only_exit_is_taken(outline: Outline, piece: Squares) {
+  require outline.admits(piece)
+  claim if area(outline.held) < outline.size and area(outline.exits()) == 1 {
+    is_subset(outline.exits(), piece)
+  }
+
+  joined = outline.root.flood(outline.held)
+  taken = outline.exits().within(piece)
+  grid.area_of_part(taken, outline.exits())
+  grid.area_of_empty(taken)
+  if area(taken) == 0 {
+    prove is_closed(joined, piece)
+    piece_is_trapped(outline, piece, joined)
+    grid.area_of_part(piece, outline.held)
+  }
+}
+
+proof fn held_clay_is_not_struck(answer: Mold, sheet: Sheet, turn: Int) {
+  require sheet.admits(answer), 0 <= turn < answer.pieces.size
+
+  spec waiting = grid.union(sheet.held[turn + 1..])
+  claim not answer.pieces[turn].meets(waiting.shadow(answer.puzzle.thumbprints[turn].direction))
+}
+
+proof fn later_clay_is_not_struck(answer: Mold, sheet: Sheet, turn: Int) {
+  require sheet.admits(answer), 0 <= turn < answer.pieces.size
+
+  spec waiting = answer.puzzle.clay.minus(grid.union(sheet.possible[..turn + 1]))
+  claim not answer.pieces[turn].meets(waiting.shadow(answer.puzzle.thumbprints[turn].direction))
+
+  pieces_share_clay(answer)
+  prove every gone in 0..=turn { sheet.possible[gone] == sheet.possible[..turn + 1][gone] }
+}
