@@ -3,15 +3,15 @@
 import random
 import ./grid { Direction, Squares }
 import ./poses { Block, Margin, Pose }
-import ./puzzle { Mold, Puzzle, Thumbprint }
+import ./puzzle { Mold, Puzzle, Thumbprint, keeps_rules }
 import ./solver { Grade, Working }
+
+part promises
 
 pub type Number = Int where it >= 0
 
 // All that decides which puzzle is made.
 pub data Order { number: Number, grade: Grade, pose: Pose }
-
-pub data Made { order: Order, block: Block, mold: Mold, working: Working }
 
 // `hard_steps` is how often the grade's own kind of reasoning has to be needed.
 data Recipe { margin: Margin, largest_piece: Int, hard_steps: Int }
@@ -121,11 +121,36 @@ fn changed(mold: Mold, recipe: Recipe, edit rng: random.Rng) -> Mold? {
   Mold.of(Puzzle { ..mold.puzzle, thumbprints }, pieces)
 }
 
+// Whether the piece with this turn has an earlier one in its path.
+spec fn has_to_wait(mold: Mold, turn: Int) -> Bool {
+  require 0 <= turn < mold.pieces.size
+
+  any square: grid.Square {
+    grid.sweeps(mold.pieces[turn], mold.puzzle.thumbprints[turn].direction, square)
+      and any earlier in mold.pieces[..turn] { earlier.has(square) }
+  }
+}
+
 // How many squares under the belly have no other piece to wait for.
 fn hasty_squares(block: Block, mold: Mold) -> Int {
+  claim result >= 0
+  claim if result == 0 {
+    every turn, piece in mold.pieces {
+      if piece.meets(block.under_belly()) { has_to_wait(mold, turn) }
+    }
+  }
+
   under_belly = block.under_belly()
   var count = 0
   for turn, piece in mold.pieces {
+    invariant count >= 0
+    invariant if count == 0 {
+      every done in 0..turn {
+        if mold.pieces[done].meets(under_belly) { has_to_wait(mold, done) }
+      }
+    }
+
+    proof grid.area_of_empty(piece.within(under_belly))
     path = piece.path(mold.puzzle.thumbprints[turn].direction)
     if not path.meets(grid.union(mold.pieces[..turn])) { count += piece.within(under_belly).size() }
   }
@@ -143,12 +168,17 @@ fn shortfall(block: Block, mold: Mold, working: Working, grade: Grade) -> Int {
 
 // Keeps the changes that help, and now and then one that's a little worse, to get out of ruts.
 fn refine(order: Order, block: Block, start: Mold, edit rng: random.Rng) -> Made? {
+  claim if result is some(made) { made.order == order }
+
   var mold = start, best = Int.max_value()
   for _ in 0..changes_per_attempt {
     tried = changed(mold, recipe_for(order.grade), edit rng) else continue
     working = solver.solve(tried.puzzle, order.grade)
     score = shortfall(block, tried, working, order.grade)
-    if score == 0 { return Made { order, block, mold: tried, working } }
+    if score == 0 {
+      return Made.of(order, block, tried) else panic("an unfit puzzle was made")
+    }
+
     if score <= best or (score - best <= 4 and rng.below(8) == 0) {
       mold = tried
       best = score
@@ -159,6 +189,8 @@ fn refine(order: Order, block: Block, start: Mold, edit rng: random.Rng) -> Made
 }
 
 pub fn make(order: Order) -> Made {
+  claim result.order == order
+
   kind = Int(order.grade) * Pose.all.size + Int(order.pose)
   var rng = random.stream(order.number, kind)
   recipe = recipe_for(order.grade)

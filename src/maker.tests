@@ -13,6 +13,19 @@ fn expect_sound(made: Made) {
     if working.is_solved() { expect working.sheet.held == pieces }
   }
 
+  largest = [8, 9, 11][Int(made.order.grade)]
+  for piece in pieces { expect 3 <= piece.list().size <= largest }
+
+  reasons = made.working.steps.map(step => step.reason)
+  medium_steps = reasons.count(reason => reason is :bottleneck | :behind_later_clay)
+  hard_steps = reasons.count(reason => reason is :few_shapes)
+  expect reasons.count(reason => reason is :strikes_waiting | :in_the_way) >= 2
+  expect match made.order.grade {
+    :easy => medium_steps == 0 and hard_steps == 0
+    :medium => medium_steps >= 3 and hard_steps == 0
+    :hard => hard_steps >= 3
+  }
+
   // With everything else still in place, a piece under the belly can't be pulled.
   for turn, piece in pieces {
     if not piece.meets(made.block.under_belly()) { continue }
@@ -32,6 +45,37 @@ test "a puzzle is as first printed, has one answer, needs its grade, and makes t
   expect made.block == sample.block()
   expect made.mold == sample.mold()
   expect_sound(made)
+}
+
+test "any number makes a sound puzzle" (number: Number, pose: Pose) {
+  set_time_limit(120s)
+  expect_sound(make(Order { number, grade: :easy, pose }))
+}
+
+test "a puzzle can't be passed off as another grade or pose" {
+  sample = samples.all[each(0, 5, 10)]
+  order = Order { ..sample.order, grade: each(Grade.all), pose: each(Pose.all) }
+  expect (Made.of(order, sample.block(), sample.mold()) is not none) == (order == sample.order)
+
+  turned = Block { ..sample.block(), is_mirrored: not sample.is_mirrored }
+  expect Made.of(order, turned, sample.mold()) is none
+}
+
+test "a small change that lets in a second answer is refused" {
+  set_time_limit(120s)
+  sample = samples.all[0]
+  var rng = random.new(0), accepted = 0, ambiguous = 0
+  for _ in 0..100 {
+    mold = changed(sample.mold(), recipe_for(:easy), edit rng) else continue
+    if Made.of(sample.order, sample.block(), mold) is some(made) {
+      expect_sound(made)
+      accepted += 1
+    } else if model.every_answer(mold.puzzle).size > 1 {
+      ambiguous += 1
+    }
+  }
+
+  expect accepted > 0 and ambiguous > 0
 }
 
 // The search for a puzzle starts again until it succeeds, so it would never end for a pose that

@@ -1,7 +1,7 @@
 // Puzzles as the first release printed them. People may have these on paper, so the maker has to go
 // on making them: if it doesn't, mend the maker and leave these alone.
 import ./grid { Square }
-import ./maker { Order }
+import ./maker { Made, Order }
 import ./model
 import ./poses { Block }
 import ./puzzle { Mold }
@@ -20,6 +20,11 @@ pub fn Sample.block(self) -> Block {
   y = rows.find_where(row => row.has('#')) else panic("there's no buffalo")
   (width, height) = (rows[0].size, rows.size)
   Block { pose: @order.pose, is_mirrored: @is_mirrored, corner: Square { x, y }, width, height }
+}
+
+// The same as `maker.make(@order)`, without the long search.
+pub fn Sample.made(self) -> Made {
+  Made.of(@order, @block(), @mold()) else panic("the sample is unfit")
 }
 
 // No. 1 of each grade and pose, and then the most crowded answer page that has been found.

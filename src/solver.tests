@@ -2,6 +2,7 @@ import random
 import ./grid { Direction, Square }
 import ./model
 import ./puzzle { Thumbprint }
+import ./samples
 
 fn reasons_for(picture: Str, arrows: Str) -> List<Reason> {
   (puzzle, pieces) = model.read_mold(picture, arrows)
@@ -72,4 +73,35 @@ test "every step is true of every answer, so a puzzle that's solved has just one
   // The sample has to exercise every reason, and both kinds of puzzle.
   expect used == Set.of(Reason.all)
   expect 50 < solved < 950
+}
+
+// How much a reason asks of a person: sizes and arrows, the turns, and then the two harder grades.
+table effort(reason: Reason) -> Int {
+  :strikes_buffalo or :only_taker or :just_enough or :too_far or :one_way => 0
+  :strikes_waiting or :in_the_way   => 1
+  :bottleneck or :behind_later_clay => 2
+  :few_shapes                       => 3
+}
+
+test "a reason is only used when all the simpler ones are stuck" {
+  puzzle = samples.all[each(0..samples.all.size)].mold().puzzle
+  var sheet = Sheet(puzzle)
+  for step in solve(puzzle, :hard).steps {
+    for simpler in Reason.all.filter(reason => effort(reason) < effort(step.reason)) {
+      for turn in 0..puzzle.thumbprints.size {
+        finding = find(puzzle, sheet, simpler, turn)
+        expect not finding.takes.plus(finding.loses).meets(sheet.open(turn))
+      }
+    }
+
+    if step.reason is :few_shapes {
+      var shapes = List<Squares>()
+      sheet.outline(puzzle, step.turn).list_shapes(edit shapes)
+      expect shapes.size <= 4
+    }
+
+    sheet.apply(step)
+  }
+
+  expect sheet.doubts() == 0
 }
