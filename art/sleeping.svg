@@ -1,7 +1,7 @@
 <!-- Nine columns and eight rows, under the face, which is one row down. -->
 <path d="M876 420C906 520 902 640 866 710C850 742 826 762 796 768L790 744C812 738 830 724 842 700C872 640 872 560 856 480"/>
 <path class="dark" d="M816 748C794 712 740 704 704 738C726 794 794 798 816 748Z"/>
-<path d="M280 240C300 100 420 6 580 6C770 6 896 130 896 310C896 420 884 540 830 592H690L630 494C540 506 470 506 400 494L340 560H220Z"/>
+<path d="M280 240C330 110 440 6 580 6C770 6 896 130 896 310C896 420 884 540 830 592H690L630 494C540 506 470 506 400 494L340 560H220Z"/>
 <path class="light" d="M400 96C460 44 540 26 610 30C740 40 836 116 862 230C800 130 700 80 590 78C520 76 460 80 400 96Z"/>
 <path class="shade" d="M390 440C460 470 550 470 624 440L630 494C540 506 470 506 400 494Z"/>
 <path class="far" d="M240 400C180 398 130 420 60 420V486H240Z"/>

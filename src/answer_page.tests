@@ -1,20 +1,33 @@
 import ./maker { Order }
 import ./poses { Pose }
-import ./reading { after_each, between, translation }
+import ./reading { after_each, between, group, translation }
+import ./samples
 
-// Where each square of each piece is on the page.
-fn squares_on_page(scene: Str) -> List<Bounds> {
+// Where some squares of the scene are on the page, once they've been shifted.
+fn boxes_on_page(scene: Str, squares: Squares, shift: (Int, Int)) -> List<Bounds> {
   (x, y) = translation(scene)
-  size = ((between(scene, "scale(", ")").to_float() else panic("no scale")) * 100.0).round()
-    .to_int_clamped(0, 1000)
-  after_each(scene, "class=\"piece\"").flat_map(piece => {
-    (dx, dy) = translation(piece)
-    reading.washed_squares(piece).list().map(square => {
-      left = x + (dx + 100 * square.x) * size / 100
-      top = y + (dy + 100 * square.y) * size / 100
-      Bounds { left, top, right: left + size, bottom: top + size }
-    })
+  size = reading.square_size(scene)
+  squares.list().map(square => {
+    left = x + ((shift.0 + 100 * square.x) * size).floor_div(100)
+    top = y + ((shift.1 + 100 * square.y) * size).floor_div(100)
+    Bounds { left, top, right: left + size, bottom: top + size }
   })
+}
+
+fn gap_between(a: Bounds, b: Bounds) -> Int {
+  max(max(a.left - b.right, b.left - a.right), max(a.top - b.bottom, b.top - a.bottom))
+}
+
+fn expect_faithful_key(made: Made, key_svg: Str) {
+  thumbprints = made.mold.puzzle.thumbprints
+  expect reading.texts(key_svg)
+    == List.filled_by(thumbprints.size, turn => (thumbprints[turn].square, "{turn + 1}"))
+  expect reading.drawn_squares(group(key_svg, "url(#clay)")) == made.mold.puzzle.buffalo
+
+  (left, top) = translation(key_svg)
+  size = reading.square_size(key_svg)
+  expect 100 <= left and left + size * made.block.width <= 2000
+  expect 2100 <= top and top + size * made.block.height <= 2800
 }
 
 fn expect_faithful(made: Made) {
@@ -24,12 +37,25 @@ fn expect_faithful(made: Made) {
   expect pieces.map(piece => reading.washed_squares(piece)) == made.mold.pieces
   for turn, piece in pieces {
     expect reading.thumbprints(piece) == [(turn + 1, made.mold.puzzle.thumbprints[turn])]
+    expect reading.attribute(piece, "d") == paint.outline(made.mold.pieces[turn], 0, 12)
   }
+
+  expect svg.contains(">No. {made.order.number} · {made.order.grade} · {made.order.pose}</text>")
+  expect_faithful_key(made, group(svg, "id=\"key\""))
 
   expect after_each(svg, "class=\"seam\"").map(seam => "{between(seam, "d=\"", "\"")}")
     == made.mold.pieces.map(piece => paint.outline(piece, 0, 0))
 
-  squares = squares_on_page(scene)
+  // The hollow is the buffalo's shape, and each piece lies at least 2 mm from it and the others.
+  hollow = reading.drawn_squares(group(scene, "url(#hollow)"))
+  expect hollow == made.mold.puzzle.buffalo
+  var squares = boxes_on_page(scene, hollow, (0, 0))
+  for piece in pieces {
+    boxes = boxes_on_page(scene, reading.washed_squares(piece), translation(piece))
+    for box in boxes { expect squares.all(other => gap_between(box, other) >= 20) }
+    squares.append(boxes)
+  }
+
   for square in squares {
     expect 100 <= square.left
       and square.right <= 2000
@@ -37,11 +63,13 @@ fn expect_faithful(made: Made) {
       and square.bottom <= 2100
   }
 
-  // The hoofprints keep off the pieces and the key, and end at the water.
+  // The hoofprints keep off the hollow, the pieces and the key, and end at the water.
   (left, top) = translation(between(svg, "id=\"key\"", "scale"))
   key_box = Bounds { left, top: top - 60, right: left + 46 * made.block.width, bottom: page.height }
   radius = (squares[0].right - squares[0].left) / 3
   prints = after_each(svg, "class=\"hoofprint\"").map(print => translation(print))
+  expect reading.attribute(between(svg, "id=\"bank\"", ">"), "transform")
+    == (if made.block.is_mirrored { "translate(2100 0) scale(-1 1)" } else { "scale(1)" })
   for (drawn_x, y) in prints {
     x = if made.block.is_mirrored { page.width - drawn_x } else { drawn_x }
     for box in squares + [key_box] {
@@ -58,4 +86,13 @@ fn expect_faithful(made: Made) {
 test "the page shows the answer, and nothing on it is drawn over a piece" {
   set_time_limit(120s)
   expect_faithful(maker.make(Order { number: each(2, 5), grade: :easy, pose: each(Pose.all) }))
+}
+
+test "so does the page of each grade and pose, and the most crowded one" {
+  expect_faithful(samples.all[each(0..samples.all.size)].made())
+}
+
+test "and so does the page of any number" (number: maker.Number, pose: Pose) {
+  set_time_limit(120s)
+  expect_faithful(maker.make(Order { number, grade: :easy, pose }))
 }

@@ -1,15 +1,38 @@
+import ./maker { Made }
 import ./poses { Pose }
-import ./reading
+import ./reading { group }
+import ./samples
 
-test "the page shows just the puzzle's clay and thumbprints" {
-  set_time_limit(120s)
-  order = Order { number: 2, grade: :easy, pose: each(Pose.all) }
-  made = maker.make(order)
-  puzzle = made.mold.puzzle
-  svg = draw(order, made.block, puzzle)
-  mold = reading.between(svg, "id=\"mold\"", "id=\"rules\"")
+fn expect_faithful(made: Made) {
+  (order, block, puzzle) = (made.order, made.block, made.mold.puzzle)
+  svg = draw(order, block, puzzle)
+  mold = group(svg, "id=\"mold\"")
   expect reading.washed_squares(mold) == puzzle.clay
   expect reading.thumbprints(mold)
     == List.filled_by(puzzle.thumbprints.size, turn => (turn + 1, puzzle.thumbprints[turn]))
-  expect svg.contains("No. 2 · easy · {order.pose}")
+  expect reading.drawn_squares(group(mold, "url(#clay)")) == puzzle.buffalo
+  expect svg.contains(">No. {order.number} · {order.grade} · {order.pose}</text>")
+
+  // `explain` names squares by these.
+  letters =
+    List.filled_by(block.width, x => (Square { x, y: -1 }, "{"ABCDEFGHIJKLMNOP"[x..x + 1]}"))
+  numbers = List.filled_by(block.height, y => (Square { x: -1, y }, "{y + 1}"))
+  expect reading.texts(mold.cut_text("url(#watercolor)").0) == letters + numbers
+
+  // The grid and its labels are on the paper, between the story and the rules, and a square is at
+  // least 12 mm wide.
+  (left, top) = reading.translation(mold)
+  size = reading.square_size(mold)
+  expect size >= 120
+  expect left - size / 2 >= 100 and left + size * block.width <= 2000
+  expect top - size / 2 >= 470 and top + size * block.height <= 2350
+}
+
+test "the page shows just the puzzle's clay and thumbprints" {
+  set_time_limit(120s)
+  expect_faithful(maker.make(Order { number: 2, grade: :easy, pose: each(Pose.all) }))
+}
+
+test "so does the page of each grade and pose" {
+  expect_faithful(samples.all[each(0..samples.all.size)].made())
 }

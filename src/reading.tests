@@ -13,12 +13,20 @@ pub fn after_each(text: Str, mark: Str) -> List<Str> { copy text.split_text(mark
 
 fn number(text: Str) -> Int { text.to_int() else panic("{text} isn't a number") }
 
-fn square_at(x: Str, y: Str) -> Square { Square { x: number(x) / 100, y: number(y) / 100 } }
+fn square_at(x: Str, y: Str) -> Square {
+  Square { x: number(x).floor_div(100), y: number(y).floor_div(100) }
+}
 
 // The two numbers of the first `translate`.
 pub fn translation(svg: Str) -> (Int, Int) {
   place = between(svg, "translate(", ")").words().list()
   (number(place[0]), number(place[1]))
+}
+
+// How wide the first `scale` makes a square.
+pub fn square_size(svg: Str) -> Int {
+  scale = between(svg, "scale(", ")").to_float() else panic("there's no scale")
+  (scale * 100.0).round().to_int() else panic("the scale is too large")
 }
 
 pub fn washed_squares(svg: Str) -> Squares {
@@ -44,4 +52,111 @@ pub fn thumbprints(svg: Str) -> List<(Int, Thumbprint)> {
     print = Thumbprint { square: square_at(place[0], place[1]), size, direction }
     (number(turn[..turn.size - 2]), print)
   })
+}
+
+// The first group that has `mark` in its opening tag.
+pub fn group(svg: Str, mark: Str) -> Str {
+  (before, some(_)) = svg.cut_text(mark) else panic("there's no {mark}")
+  rest = svg[before.cut_last('<').0.size..]
+  var depth = 0, end = 0
+  for stretch in rest.split_text("</g>") {
+    depth += stretch.count("<g ") - 1
+    end += stretch.size + "</g>".size
+    if depth == 0 { return rest[..end] }
+  }
+
+  panic("the group isn't closed")
+}
+
+pub fn attribute(tag: Str, name: Str) -> Text {
+  quoted = between(tag, " {name}=", ">")
+  between(quoted, quoted[..1], quoted[..1])
+}
+
+// Each piece of text, with the square that it's written in.
+pub fn texts(svg: Str) -> List<(Square, Text)> {
+  after_each(svg, "<text").map(rest => {
+    (square_at(attribute(rest, "x"), attribute(rest, "y")), "{between(rest, ">", "<")}")
+  })
+}
+
+data Dot { x: Int, y: Int }
+
+// The dot that's so many tenths of the way along a Bézier curve, or a line.
+fn along(controls: [Dot], tenths: Int) -> Dot {
+  if controls.size == 1 { return controls[0] }
+  nearer = List.filled_by(controls.size - 1, at => {
+    (from, to) = (controls[at], controls[at + 1])
+    Dot { x: from.x + (to.x - from.x) * tenths / 10, y: from.y + (to.y - from.y) * tenths / 10 }
+  })
+
+  along(nearer, tenths)
+}
+
+const path_commands = ascii_set("MLHVQCZ")
+
+// Dots along the strokes of some path data.
+fn dots_of(path: Str) -> List<Dot> {
+  commands = path.bytes.filter(byte => path_commands.has(byte))
+  var dots = List<Dot>(), pen = Dot { x: 0, y: 0 }
+  for at, operands in path.split_in(path_commands).list()[1..] {
+    numbers = operands.words().map(word => number(word))
+    pairs = List.filled_by(numbers.size / 2, i => Dot { x: numbers[2 * i], y: numbers[2 * i + 1] })
+    controls: List<Dot> = match commands[at] {
+      'M' => pairs
+      'H' => [pen, Dot { ..pen, x: numbers[0] }]
+      'V' => [pen, Dot { ..pen, y: numbers[0] }]
+      else => [pen] + pairs
+    }
+
+    for tenths in 0..=10 { dots.push(along(controls, tenths)) }
+    pen = along(controls, 10)
+  }
+
+  dots
+}
+
+// Where a dot ends up, inside the groups with these tags.
+fn moved(dot: Dot, groups: [Str]) -> Dot {
+  tag = groups.last() else return dot
+  (dx, dy) = translation(tag)
+  x = if tag.contains(") scale(-1 1)") { -dot.x } else { dot.x }
+  moved(Dot { x: x + dx, y: dot.y + dy }, groups[..groups.size - 1])
+}
+
+// The squares whose middle half is at least partly inside the ring.
+fn filled_squares(ring: [Dot]) -> Squares {
+  probes = List.filled_by(grid.side * 6, at => at / 6 * 100 + 25 + at % 6 * 10)
+  var squares = Squares()
+  for y in probes {
+    var crossings = List<Int>()
+    for at, from in ring {
+      to = ring[(at + 1) % ring.size]
+      if (from.y <= y) == (to.y <= y) { continue }
+      crossings.push(from.x + (to.x - from.x) * (y - from.y) / (to.y - from.y))
+    }
+
+    if crossings.is_empty() { continue }
+    for x in probes {
+      if crossings.count(it => it <= x) % 2 == 1 { squares.add(Square { x: x / 100, y: y / 100 }) }
+    }
+  }
+
+  squares
+}
+
+// The squares that a drawing is on. It's drawn freehand, so clipping a square's edge doesn't count.
+pub fn drawn_squares(svg: Str) -> Squares {
+  var groups = List<Str>(), squares = Squares()
+  for tag in svg.split('<') {
+    if tag.starts_with("g ") { groups.push(tag) }
+    if tag.starts_with("/g>") { _ = groups.pop() }
+    if not tag.starts_with("path ") { continue }
+    moves = groups.filter(it => it.contains("translate("))
+    for shape in after_each(between(tag, " d=\"", "\""), "M") {
+      squares = squares.plus(filled_squares(dots_of("M{shape}").map(dot => moved(dot, moves))))
+    }
+  }
+
+  squares
 }
