@@ -1,3 +1,4 @@
+import ./samples
 import ./solver { Reason }
 
 expect [0, 1, 2, 3, 10, 11, 12, 20].map(turn => "{turn + 1}{turn_suffix(turn)}").join(" ")
@@ -15,4 +16,72 @@ test "a step names its piece and its squares" {
   expect said(:few_shapes, "+") == "{opening} all have A1."
   expect said(:few_shapes, "-") == "{opening} none has A1."
   expect said(:few_shapes, "+-") == "{opening} all have A1, and none has B1."
+}
+
+test "each other reason has its own sentence, which names the right squares" {
+  expect said(:strikes_buffalo, "-") is none
+  expect said(:just_enough, "+-") == "The 2nd piece has just enough room, so it takes A1."
+  expect said(:one_way, "+-") == "The 2nd piece can only grow into A1."
+  expect said(:bottleneck, "+-") == "The 2nd piece can't be finished without A1."
+  opening = "The 2nd piece can't have B1, or it would"
+  expect said(:strikes_waiting, "+-") == "{opening} strike a waiting piece."
+  expect said(:in_the_way, "+-") == "{opening} block an earlier piece."
+  expect said(:behind_later_clay, "+-") == "{opening} strike clay that only later pieces can get."
+}
+
+fn square_named(word: Str) -> Square? {
+  x = try "ABCDEFGHIJKLMNOP".find(word[0])
+  row = try word[1..].to_int()
+  Square { x, y: row - 1 }
+}
+
+// The piece that a sentence is about, the squares that it gives it, and those that it rules out.
+fn read_sentence(sentence: Str) -> (Int, Squares, Squares) {
+  var turns = List<Int>(), takes = Squares(), loses = Squares(), is_denial = false
+  for word in sentence.words().map(it => it.trim_chars(punctuation)) {
+    if word is "can't" | "none" { is_denial = true }
+    if word == "without" { is_denial = false }
+    if word[0].is_digit() {
+      turns.push((word[..word.size - 2].to_int() else panic("not a turn")) - 1)
+    }
+
+    square = square_named(word) else continue
+    if is_denial { loses.add(square) } else { takes.add(square) }
+  }
+
+  expect turns.size == 1
+  (turns[0], takes, loses)
+}
+
+const punctuation = ascii_set(",.")
+
+test "following a walkthrough pencils in the whole answer, and its table agrees" {
+  sample = samples.all[each(0..samples.all.size)]
+  made = sample.made()
+  text = walkthrough(made)
+  [title, _, reasoning, _, answer] = text.split_text("\n\n").list() else panic("a part is missing")
+  Order { number, grade, pose } = sample.order
+  expect title == "Let the Buffalo Go · No. {number} · {grade} · {pose}"
+
+  sentences = reasoning.lines().map(line => read_sentence(line))
+  var penciled = made.mold.puzzle.thumbprints.map(print => Squares.of([print.square]))
+  for (turn, takes, loses) in sentences {
+    expect not takes.plus(loses).is_empty() and not loses.meets(made.mold.pieces[turn])
+    penciled[turn] = penciled[turn].plus(takes)
+  }
+
+  expect penciled == made.mold.pieces
+
+  // Only the steps that its opening covers are left out.
+  steps = made.working.steps.filter(step => step.reason is not :strikes_buffalo | :too_far)
+  expect sentences == steps.map(step => (step.turn, step.takes, step.loses))
+
+  rows = answer.lines().map(line => line.words().list())
+  picture = sample.picture.lower_ascii()
+  expect rows.size == 1 + picture.lines().size
+  expect rows[0].join("") == "ABCDEFGHIJKLMNOP"[..made.block.width]
+  for y, marks in picture.lines() {
+    turns = marks.bytes.map(mark => if mark == '#' { "#" } else { "{mark - 'a' + 1}" })
+    expect rows[y + 1].join(" ") == "{y + 1} {turns.join(" ")}"
+  }
 }
