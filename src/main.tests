@@ -1,5 +1,6 @@
 // These tests run the real main on a simulated machine.
 import server/scenarios { CommandResult, read_file, run_command, write_file }
+import ./samples
 
 fn with_tool(scene: fn()) { scenarios.run(main, autostart: false, scene) }
 
@@ -27,6 +28,20 @@ test "make saves the pages of consecutive puzzles, and names them" with scenario
 
     expect run_command("make again -n 3 -p sleeping").exit_code == 0
     expect read_file("again/{names[0]}") == read_file("new/out/{names[0]}")
+  })
+}
+
+test "the number, grade and pose that were asked for decide both pages and the walkthrough"
+    with scenarios {
+  set_time_limit(120s)
+  order = Order { number: 1, grade: :medium, pose: :resting }
+  made = (samples.all.first_where(it => it.order == order) else panic("no such sample")).made()
+  with_tool(() => {
+    expect run_command("make out -n 1 -g medium -p resting").exit_code == 0
+    expect read_file("out/buffalo-1-medium-resting.svg")
+      == puzzle_page.draw(order, made.block, made.mold.puzzle)
+    expect read_file("out/buffalo-1-medium-resting-answer.svg") == answer_page.draw(made)
+    expect run_command("explain 1 -g medium -p resting").stdout == words.walkthrough(made)
   })
 }
 

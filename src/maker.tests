@@ -26,6 +26,9 @@ fn expect_sound(made: Made) {
     :hard => hard_steps >= 3
   }
 
+  hooked = pieces.find_where(piece => piece.meets(made.block.under_horn()))
+  expect hooked is some(turn) and puzzle.thumbprints[turn].direction is :left | :right
+
   // With everything else still in place, a piece under the belly can't be pulled.
   for turn, piece in pieces {
     if not piece.meets(made.block.under_belly()) { continue }

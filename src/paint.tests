@@ -1,3 +1,7 @@
+import ./puzzle_page
+import ./reading
+import ./samples
+
 type Line = Int where 0 <= it < 5
 
 expect rulings(Squares.marked("##\n#.", "#")) == "M100 0v100M0 100h100"
@@ -53,5 +57,29 @@ test "no square is painted more strongly than that" (seed: Int) {
   for at, strength in strengths {
     limit = if at % 2 == 0 { strongest_wash } else { strongest_puddle }
     expect strength is some(amount) and amount <= limit
+  }
+}
+
+test "pencil shows on every square of a real page, in the colors that are written there" {
+  sample = samples.all[each(0..samples.all.size)]
+  puzzle = sample.mold().puzzle
+  svg = puzzle_page.draw(sample.order, sample.block(), puzzle)
+  squares = reading.after_each(svg, "class=\"wash\"")
+  expect squares.size == puzzle.clay.size()
+  for square in squares {
+    var color: List<F64> = [255.0, 255.0, 255.0]
+    for coat in reading.after_each(square.cut_text("</g>").0, " fill=\"#") {
+      channels =
+        [0, 2, 4].map(at => u8(coat[at..at + 2].parse_digits(16) else panic("not a color")))
+      strength = reading.attribute(coat, "opacity").to_float() else panic("not an opacity")
+      color = painted(
+        color,
+        Pigment { red: channels[0], green: channels[1], blue: channels[2] },
+        strength,
+      )
+    }
+
+    expect color[0] > color[1] > color[2]  // It's an ochre.
+    expect (luminance(color) + 0.05) / (luminance([90.0, 90.0, 90.0]) + 0.05) >= 4.5
   }
 }
