@@ -132,8 +132,6 @@ pub fn Squares.list(self) -> List<Square> {
 
   var squares = List<Square>()
   for y, row in @rows {
-    invariant every square: Square { squares.has(square) == (@has(square) and square.y < y) }
-
     var rest = row
     while rest != 0 {
       invariant every x in 0..side {
@@ -145,7 +143,6 @@ pub fn Squares.list(self) -> List<Square> {
           == (@has(square) and (square.y < y or (square.y == y and not has_column(rest, square.x))))
       }
 
-      proof dropping_first_column(rest)
       squares.push(Square { x: rest.trailing_zeros(), y })
       rest &= rest - 1
     }
@@ -297,10 +294,6 @@ pub fn Squares.flood(self, through: Squares) -> Squares {
   var reached = self
   loop {
     decreases side * side - area(reached)
-    invariant is_subset(self, reached)
-    invariant every square: Square {
-      if reached.has(square) { @has(square) or through.has(square) }
-    }
 
     invariant every part: Squares {
       if is_subset(self, part) and is_closed(part, through) { is_subset(reached, part) }

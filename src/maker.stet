@@ -143,13 +143,6 @@ fn hasty_squares(block: Block, mold: Mold) -> Int {
   under_belly = block.under_belly()
   var count = 0
   for turn, piece in mold.pieces {
-    invariant count >= 0
-    invariant if count == 0 {
-      every done in 0..turn {
-        if mold.pieces[done].meets(under_belly) { has_to_wait(mold, done) }
-      }
-    }
-
     proof grid.area_of_empty(piece.within(under_belly))
     path = piece.path(mold.puzzle.thumbprints[turn].direction)
     if not path.meets(grid.union(mold.pieces[..turn])) { count += piece.within(under_belly).size() }

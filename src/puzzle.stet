@@ -138,10 +138,6 @@ fn shares_out(clay: Squares, pieces: [Squares]) -> Bool {
   claim result == is_shared_out(clay, pieces)
 
   for y in 0..side {
-    invariant every done: Square {
-      if done.y < y { has_right_owners(clay, pieces, done) }
-    }
-
     for x in 0..side {
       invariant every done: Square {
         if done.y < y or (done.y == y and done.x < x) { has_right_owners(clay, pieces, done) }
@@ -149,10 +145,7 @@ fn shares_out(clay: Squares, pieces: [Squares]) -> Bool {
 
       square = Square { x, y }
       owners = pieces.count(piece => piece.has(square))
-      if owners != (if clay.has(square) { 1 } else { 0 }) {
-        prove not has_right_owners(clay, pieces, square)
-        return false
-      }
+      if owners != (if clay.has(square) { 1 } else { 0 }) { return false }
     }
   }
 
@@ -164,6 +157,5 @@ fn slides_out(buffalo: Squares, pieces: [Squares], turn: Size, direction: Direct
   claim result == has_clear_path(buffalo, pieces, turn, direction)
 
   waiting = pieces[turn + 1..]
-  prove every later in turn + 1..pieces.size { pieces[later] == waiting[later - turn - 1] }
   not pieces[turn].path(direction).meets(buffalo.plus(grid.union(waiting)))
 }

@@ -1,8 +1,8 @@
 // Solves a puzzle the way a person would, by one sure step after another. It always uses the
 // simplest reason that tells it something, so the hardest one that it used is the puzzle's grade.
 // Every step holds for every answer, so a puzzle that's solved here has no other.
-import ./grid { Square, Squares, area, is_closed, is_joined, is_subset, sweeps }
-import ./puzzle { Mold, Puzzle, every_square_has_one_piece }
+import ./grid { Square, Squares, area, is_closed, is_joined, is_subset }
+import ./puzzle { Mold, Puzzle }
 
 part proofs/solver
 
@@ -158,12 +158,8 @@ fn Outline.reach(self) -> Squares {
 
   for spent in @held.size()..@size {
     invariant is_subset(@root, reached) and is_closed(reached, @held)
-    invariant every square: Square {
-      if reached.has(square) {
-        @root.has(square) or @held.has(square) or @possible.has(square)
-      }
-    }
 
+    // No more of the piece is out of reach than there are squares left to spend.
     invariant every piece: Squares {
       if @admits(piece) { area(@unreached(piece, reached)) <= @size - spent }
     }
@@ -417,7 +413,7 @@ pub fn solve(puzzle: Puzzle, limit: Grade) -> Working {
 
   var sheet = Sheet(puzzle), steps = List<Step>()
   while next_step(puzzle, sheet, limit) is some(step) {
-    invariant every done in steps { Int(done.reason.grade) <= Int(limit) }
+    // No answer is ever ruled out.
     invariant every answer: Mold {
       if answer.puzzle == puzzle { Working { sheet, steps }.is_true_of(answer) }
     }

@@ -3,10 +3,6 @@ part of grid
 
 spec fn has_column(row: u16, x: Int) -> Bool { 0 <= x < side and ((row >> x) & 1) == 1 }
 
-proof fn same_columns(a: u16, b: u16) {
-  claim if every x in 0..16 { has_column(a, x) == has_column(b, x) } { a == b } by bits
-}
-
 pub proof fn same_squares(a: Squares, b: Squares) {
   claim if is_subset(a, b) and is_subset(b, a) { a == b }
 
@@ -15,18 +11,8 @@ pub proof fn same_squares(a: Squares, b: Squares) {
       prove every x in 0..side { has_column(a.rows[y], x) == has_column(b.rows[y], x) } by {
         prove a.has(Square { x, y }) == b.has(Square { x, y })
       }
-
-      same_columns(a.rows[y], b.rows[y])
     }
   }
-}
-
-proof fn dropping_first_column(row: u16) {
-  require row != 0
-  claim has_column(row, row.trailing_zeros()) by bits
-  claim every x in 0..16 {
-    has_column(row & (row - 1), x) == (has_column(row, x) and x != row.trailing_zeros())
-  } by bits
 }
 
 spec fn ones_below(row: u16, x: Int) -> Int {
@@ -57,10 +43,10 @@ proof fn area_counts_bits(set: Squares) {
     range_list(0, side).count(x => set.has(Square { x, y })) == set.rows[y].count_ones()
   } by {
     counting_columns(set.rows[y], side)
-    count_same(range_list(0, side), x => set.has(Square { x, y }), x => has_column(set.rows[y], x))
   }
 }
 
+// What `path` does to one row.
 spec fn swept_left(row: u16) -> u16 {
   var swept = row >> 1
   swept |= swept >> 1
@@ -111,13 +97,7 @@ proof fn following_path_back(set: Squares, direction: Direction, path: Squares, 
   decreases side + square.x * direction.dx + square.y * direction.dy
 
   behind = square.next(direction.opposite())
-  prove carries_on(set, direction, path, square)
-  prove sweeps(set, direction, square) == (set.has(behind) or sweeps(set, direction, behind))
-  if is_on_grid(behind) {
-    following_path_back(set, direction, path, behind)
-  } else {
-    prove not sweeps(set, direction, behind)
-  }
+  if is_on_grid(behind) { following_path_back(set, direction, path, behind) }
 }
 
 proof fn swept_rows_are_path(set: Squares, direction: Direction, path: Squares) {
@@ -149,7 +129,6 @@ spec fn row_area(set: Squares, y: Int) -> Int {
 pub proof fn area_of_empty(set: Squares) {
   claim (area(set) == 0) == every square: Square { not set.has(square) }
 
-  prove area(set) == range_list(0, side).sum(y => row_area(set, y))
   prove every square: Square {
     if set.has(square) { area(set) > 0 }
   } by {
@@ -161,9 +140,6 @@ pub proof fn area_of_empty(set: Squares) {
 pub proof fn area_of_rest(part: Squares, whole: Squares) {
   require is_subset(part, whole)
   claim area(whole) == area(part) + area(whole.minus(part))
-
-  rest = whole.minus(part)
-  prove every y in 0..side { row_area(whole, y) == row_area(part, y) + row_area(rest, y) }
 }
 
 // A part is smaller than the whole, unless it's all of it.

@@ -1,36 +1,10 @@
 // Why the solver's reasons hold for every answer.
 part of solver
 
-proof fn pieces_are_apart(mold: Mold, turn: Int, other: Int) {
-  require 0 <= turn < mold.pieces.size, 0 <= other < mold.pieces.size, turn != other
-  claim every square: Square {
-    not (mold.pieces[turn].has(square) and mold.pieces[other].has(square))
-  } by {
-    every_square_has_one_piece(mold, square)
-    count_with(mold.pieces, turn, Squares(), piece => piece.has(square))
-    prove mold.pieces.with_item_at(turn, Squares())[other] == mold.pieces[other]
-  }
-}
-
-proof fn clay_has_an_owner(mold: Mold, square: Square) {
-  claim mold.puzzle.clay.has(square)
-    == any turn in 0..mold.pieces.size { mold.pieces[turn].has(square) }
-
-  every_square_has_one_piece(mold, square)
-}
-
 // A piece is joined to its thumbprint, so it lies within any part that it has no way out of.
 proof fn piece_is_trapped(outline: Outline, piece: Squares, part: Squares) {
   require outline.admits(piece), is_subset(outline.root, part)
   claim if is_closed(part, piece) { is_subset(piece, part) }
-
-  prove every root: Square {
-    if outline.root.has(root) and is_joined(piece, root) and is_closed(part, piece) {
-      is_subset(piece, part)
-    }
-  } by {
-    grid.closed_part_is_whole(piece, root, part)
-  }
 }
 
 // The squares of the piece that are neither held nor reached yet.
@@ -64,15 +38,11 @@ proof fn pieces_share_clay(mold: Mold) {
         every square: Square { not (piece.has(square) and mold.pieces[other].has(square)) }
       }
     }
-  } by {
-    pieces_are_apart(mold, turn, other)
   }
 
   claim every square: Square {
     mold.puzzle.clay.has(square)
       == any turn in 0..mold.pieces.size { mold.pieces[turn].has(square) }
-  } by {
-    clay_has_an_owner(mold, square)
   }
 }
 
@@ -90,8 +60,6 @@ proof fn pieces_keep_clear(mold: Mold, turn: Int, other: Int) {
   claim if other < turn {
     not mold.pieces[other].meets(piece.shadow(thumbprints[other].direction))
   }
-
-  pieces_are_apart(mold, turn, other)
 }
 
 proof fn only_taker_gets_it(answer: Mold, sheet: Sheet, turn: Int) {
@@ -101,10 +69,6 @@ proof fn only_taker_gets_it(answer: Mold, sheet: Sheet, turn: Int) {
   claim is_subset(sheet.possible[turn].minus(others), answer.pieces[turn])
 
   pieces_share_clay(answer)
-  prove every earlier in 0..turn { sheet.possible[earlier] == sheet.possible[..turn][earlier] }
-  prove every later in turn + 1..answer.pieces.size {
-    sheet.possible[later] == sheet.possible[turn + 1..][later - turn - 1]
-  }
 }
 
 proof fn only_exit_is_taken(outline: Outline, piece: Squares) {
@@ -118,7 +82,6 @@ proof fn only_exit_is_taken(outline: Outline, piece: Squares) {
   grid.area_of_part(taken, outline.exits())
   grid.area_of_empty(taken)
   if area(taken) == 0 {
-    prove is_closed(joined, piece)
     piece_is_trapped(outline, piece, joined)
     grid.area_of_part(piece, outline.held)
   }
@@ -138,5 +101,4 @@ proof fn later_clay_is_not_struck(answer: Mold, sheet: Sheet, turn: Int) {
   claim not answer.pieces[turn].meets(waiting.shadow(answer.puzzle.thumbprints[turn].direction))
 
   pieces_share_clay(answer)
-  prove every gone in 0..=turn { sheet.possible[gone] == sheet.possible[..turn + 1][gone] }
 }
