@@ -19,7 +19,8 @@
 7. The same number, grade and pose always give me the same puzzle.
 
 ## Other rules
-- A square is all buffalo or all clay. The bare paper around the drawing counts as buffalo.
+- A square is all buffalo or all clay. The bare paper around the drawing counts as buffalo. The drawing
+  may clip the edge of a square of clay, but keeps out of its middle half.
 - A piece may slide through the place of one that has already gone.
 - Pieces have at least 3 squares, and at most 8, 9 or 11 by grade. No reasoning relies on that.
 - Harder grades have a slightly larger grid.

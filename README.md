@@ -28,20 +28,42 @@ all three are on its pages.
 
 ## What's proved, checked and tested
 
-**Checked on every puzzle.** Its answer goes through a check of the rules before it can be drawn. It's
-only kept if step-by-step reasoning of its grade finds every seam, and the clay under the belly waits.
+**Proved:**
+- **No other set of seams works** for any puzzle that's made (src/promises.stet). Each step of reasoning,
+  of every kind, is true of every answer (src/solver.stet), so none is a guess, and reasoning that
+  finishes ends at the answer's pieces.
+- The check of an answer accepts exactly those that keep the rules (src/puzzle.stet): no piece strikes
+  the buffalo or a waiting piece, however far it's pulled; every square of clay is in exactly one piece;
+  and each piece is joined up, holds its thumbprint and has that size.
+- The sets that all this rests on hold, count, combine, slide and flood the right squares
+  (src/grid.stet).
 
-**Proved** of any answer that passes the check (src/puzzle.stet): no piece strikes the buffalo or a
-waiting piece, however far it's pulled; every square of clay is in exactly one piece; and each piece
-holds its thumbprint and has that size. The sets of squares that this rests on, including how they're
-counted, are only tested. So is the part of the check that says a piece is all joined up.
+The proofs are about the puzzle in memory, and about calls that return. Turning a pose into squares,
+drawing the pages, wording the reasoning and reading the command line are only tested.
 
-**Only tested:**
-- That there's just one answer. It follows if every step of reasoning is sound, and a separate search of
-  all shapes confirms the steps on 1,000 small molds, and the answer for each grade and pose.
-- That the reasoning of an easier grade gets stuck, and that the search for a puzzle ends.
+**Checked on every puzzle** before it can be drawn or explained. The program stops if one fails.
+- Its answer keeps the rules, and reasoning no harder than its grade finds every seam.
+- A medium or hard one uses its own kind of reasoning at least three times, and in every puzzle the
+  turns rule something out at least twice.
+- Its pieces have from 3 squares to 8, 9 or 11, and those under the belly wait for another piece.
+- The reasoning of an easier grade gets stuck, and its buffalo and clay are those of its pose.
+
+It's proved that no puzzle gets around the first three. The last check is itself only tested.
+
+**Only tested,** mostly on the 13 puzzles in src/samples.tests, which are No. 1 of each grade and pose
+and the crowded No. 1041, hard, standing:
+- That a number, a grade and a pose still give the same pieces, thumbprints and arrows.
+- That the search for a puzzle ends, and that nothing panics.
+- That a harder reason is only used when the simpler ones are stuck.
 - That a horn hooks over a square that can only go sideways.
-- That the pages show the puzzle and its answer, with no piece overlapping another or the hoofprints.
+- That the pages show the puzzle and its answer: the clay, the thumbprints, the letters and numbers
+  around the grid, the key's seams and turns, and the squares that the buffalo and its hollow cover.
+- That no piece overlaps another, the hollow or the hoofprints.
+- That following the sentences of `explain` pencils in the whole answer, and that its table agrees.
 - That gray pencil has a contrast of at least 4.5 to 1 on the darkest wash.
 
-The drawings in art/ were only checked by eye, in Chromium, against the squares in src/poses.stet.
+In case the proofs misstate the rules, a separate search of all shapes also confirms the steps on 1,000
+small molds, and the one answer of each sample and of easy puzzles with generated numbers.
+
+The tests read the SVG and don't render it. How it looks, with its filters, was only checked by eye, in
+Chromium.
