@@ -85,3 +85,15 @@ test "following a walkthrough pencils in the whole answer, and its table agrees"
     expect rows[y + 1].join(" ") == "{y + 1} {turns.join(" ")}"
   }
 }
+
+test "a sentence gives the whole of its reason" {
+  // The piece also holds C2, which isn't joined on yet, and which could grow into D2.
+  expect walkthrough(samples.all[0].made())
+    .contains("From its thumbprint, the 9th piece can only grow into C1.")
+}
+
+test "so does one that drops a shape for stranding a square" {
+  // Both of the piece's shapes leave each other piece room, but the one with L4 strands a square.
+  expect walkthrough(samples.all[8].made())
+    .contains("the others room, and no square out of their reach, all have L5, and none has L4.")
+}
