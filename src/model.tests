@@ -1,5 +1,6 @@
 // A slow and plain reading of the rules, for tests to compare the program with. It pulls pieces
 // out a step at a time, finds answers by trying every shape, and uses none of the set arithmetic.
+import random
 import ./grid { Direction, Square, Squares }
 import ./puzzle { Puzzle, Thumbprint }
 
@@ -30,7 +31,7 @@ fn stepped(square: Square, direction: Direction) -> Square {
   }
 }
 
-fn neighbors(square: Square) -> List<Square> {
+pub fn neighbors(square: Square) -> List<Square> {
   Direction.all.map(direction => stepped(square, direction))
 }
 
@@ -47,7 +48,7 @@ pub fn can_pull(squares: [Square], direction: Direction, is_solid: fn(Square) ->
   true
 }
 
-fn is_joined(squares: [Square]) -> Bool {
+pub fn is_joined(squares: [Square]) -> Bool {
   var seen: List<Square> = [squares[0]], at = 0
   while at < seen.size {
     for next in neighbors(seen[at]) {
@@ -160,4 +161,32 @@ pub fn every_answer(puzzle: Puzzle) -> List<List<Squares>> {
   var chosen = List.filled(puzzle.thumbprints.size, Squares()), answers = List<List<Squares>>()
   search(puzzle, options, puzzle.clay.list(), edit chosen, edit answers)
   answers
+}
+
+// A small puzzle that has at least one answer, and often several.
+pub fn any_puzzle(seed: Int) -> Puzzle {
+  var rng = random.new(seed)
+  buffalo = Squares.of([Square { x: 2, y: 2 }, Square { x: 3, y: 2 + rng.below(2) }])
+  clay = Squares.rectangle(6, 5).minus(buffalo)
+  var left = clay.list(), thumbprints = List<Thumbprint>()
+  while not left.is_empty() {
+    direction = Direction.all[rng.below(4)]
+    var piece = List<Square>()
+    for _ in 0..rng.between(3, 7) {
+      beside = Squares.of(piece).border()
+      free = left.filter(square => {
+        (piece.is_empty() or beside.has(square))
+          and can_pull([square], direction, it => buffalo.has(it) or left.has(it))
+      })
+
+      square = rng.choice(free) else break
+      piece.push(square)
+      left.retain(other => other != square)
+    }
+
+    square = rng.choice(piece) else continue
+    thumbprints.push(Thumbprint { square, size: piece.size, direction })
+  }
+
+  Puzzle { buffalo, clay, thumbprints }
 }

@@ -1,7 +1,4 @@
-import random
-import ./grid { Direction, Square }
 import ./model
-import ./puzzle { Thumbprint }
 import ./samples
 
 fn reasons_for(picture: Str, arrows: Str) -> List<Reason> {
@@ -21,39 +18,11 @@ test "a puzzle with two answers isn't solved" {
   expect not solve(model.read_mold("Aa\nbB", "^v").0, :hard).is_solved()
 }
 
-// A small puzzle that has at least one answer, and often several.
-fn any_puzzle(seed: Int) -> Puzzle {
-  var rng = random.new(seed)
-  buffalo = Squares.of([Square { x: 2, y: 2 }, Square { x: 3, y: 2 + rng.below(2) }])
-  clay = Squares.rectangle(6, 5).minus(buffalo)
-  var left = clay.list(), thumbprints = List<Thumbprint>()
-  while not left.is_empty() {
-    direction = Direction.all[rng.below(4)]
-    var piece = List<Square>()
-    for _ in 0..rng.between(3, 7) {
-      beside = Squares.of(piece).border()
-      free = left.filter(square => {
-        (piece.is_empty() or beside.has(square))
-          and model.can_pull([square], direction, it => buffalo.has(it) or left.has(it))
-      })
-
-      square = rng.choice(free) else break
-      piece.push(square)
-      left.retain(other => other != square)
-    }
-
-    square = rng.choice(piece) else continue
-    thumbprints.push(Thumbprint { square, size: piece.size, direction })
-  }
-
-  Puzzle { buffalo, clay, thumbprints }
-}
-
 test "every step is true of every answer, so a puzzle that's solved has just one" {
   set_time_limit(120s)
   var used = Set<Reason>(), solved = 0
   for seed in 0..1000 {
-    puzzle = any_puzzle(seed)
+    puzzle = model.any_puzzle(seed)
     answers = model.every_answer(puzzle)
     working = solve(puzzle, :hard)
     expect not answers.is_empty()

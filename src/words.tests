@@ -1,3 +1,6 @@
+import ./model
+import ./pencil { Paper }
+import ./puzzle { Puzzle }
 import ./samples
 import ./solver { Reason }
 
@@ -96,4 +99,68 @@ test "so does one that drops a shape for stranding a square" {
   // Both of the piece's shapes leave each other piece room, but the one with L4 strands a square.
   expect walkthrough(samples.all[8].made())
     .contains("the others room, and no square out of their reach, all have L5, and none has L4.")
+}
+
+// Whether the sentence follows from what's on the paper, by the reason that it gives and no other.
+fn follows(paper: Paper, sentence: Str) -> Bool {
+  (turn, taken, lost) = read_sentence(sentence)
+  (takes, loses) = (taken.list(), lost.list())
+  if sentence.starts_with("Only the") {
+    takes.all(square => paper.takers(square) == [turn])
+  } else if sentence.contains("has just enough room") {
+    paper.has_just_enough(turn, takes)
+  } else if sentence.contains("can only grow into") {
+    takes.size == 1 and paper.ways_to_grow(turn, sentence.contains("From its thumbprint")) == takes
+  } else if sentence.contains("strike a waiting piece") {
+    loses.all(square => paper.strikes_waiting(turn, square))
+  } else if sentence.contains("block an earlier piece") {
+    loses.all(square => paper.blocks_earlier(turn, square))
+  } else if sentence.contains("can't be finished without") {
+    takes.all(square => paper.is_needed(turn, square))
+  } else if sentence.contains("only later pieces can get") {
+    loses.all(square => paper.strikes_later_clay(turn, square))
+  } else {
+    var shapes = paper.shapes(turn)
+    expect sentence.contains("only a few shapes") and shapes.size <= 4
+    if sentence.contains("leave the others room") {
+      shapes.retain(shape => paper.leaves_others_room(turn, shape))
+    }
+
+    if sentence.contains("no square out of their reach") {
+      shapes.retain(shape => not paper.strands_a_square(turn, shape))
+    }
+
+    not shapes.is_empty()
+      and shapes.all(shape => takes.all(it => shape.has(it)) and not loses.any(it => shape.has(it)))
+  }
+}
+
+// The sentences that a reader would have to take on trust.
+fn leaps(puzzle: Puzzle, steps: [Step]) -> List<Text> {
+  var paper = Paper(puzzle), found = List<Text>()
+  for sentence in steps.filter_map(step => describe(step)) {
+    if not follows(paper, sentence) { found.push(sentence) }
+    (turn, takes, loses) = read_sentence(sentence)
+    paper.write(turn, takes.list(), loses.list())
+  }
+
+  found
+}
+
+test "each sentence follows from the ones before it, by the reason that it gives" {
+  made = samples.all[each(0..samples.all.size)].made()
+  expect leaps(made.mold.puzzle, made.working.steps) == []
+}
+
+test "so it does in small molds, which use every kind of reason" {
+  set_time_limit(120s)
+  var used = Set<Reason>()
+  for seed in 0..1000 {
+    puzzle = model.any_puzzle(seed)
+    steps = solver.solve(puzzle, :hard).steps
+    expect leaps(puzzle, steps) == []
+    used.extend(steps.map(step => step.reason))
+  }
+
+  expect used == Set.of(Reason.all)
 }
