@@ -24,7 +24,7 @@ all three are on its pages.
 |-|-|
 | easy | Which piece can get to a square, given sizes, arrows, the buffalo and the turns |
 | medium | A square that a piece can't be finished without, or clay that only later pieces can get |
-| hard | Comparing the last four or fewer shapes of one piece, to see which leave the others room |
+| hard | Comparing the last four or fewer shapes of one piece, to see which leave the others room, and no square that none of them can get |
 
 ## What's proved, checked and tested
 

@@ -27,7 +27,7 @@ fn describe(step: Step) -> Text? {
     :strikes_buffalo | :too_far => none
     :only_taker => "Only the {piece} can get {takes}."
     :just_enough => "The {piece} has just enough room, so it takes {takes}."
-    :one_way => "The {piece} can only grow into {takes}."
+    :one_way => "From its thumbprint, the {piece} can only grow into {takes}."
     :strikes_waiting => "The {piece} can't have {loses}, or it would strike a waiting piece."
     :in_the_way => "The {piece} can't have {loses}, or it would block an earlier piece."
     :bottleneck => "The {piece} can't be finished without {takes}."
@@ -35,6 +35,7 @@ fn describe(step: Step) -> Text? {
       "The {piece} can't have {loses}, or it would strike clay that only later pieces can get."
     :few_shapes => {
       var text = "The {piece} has only a few shapes. Of those that leave the others room,"
+      text += " and no square out of their reach,"
       if not takes.is_empty() { text += " all have {takes}" }
       if not takes.is_empty() and not loses.is_empty() { text += ", and" }
       if not loses.is_empty() { text += " none has {loses}" }
@@ -63,8 +64,9 @@ pub fn walkthrough(made: Made) -> Text {
   """
     Let the Buffalo Go · {caption(made.order)}
 
-    Throughout, a piece can't get a square that's too far from its thumbprint, or one from which it
-    would strike the buffalo.
+    Throughout, a piece can't get a square from which it would strike the buffalo, or one that's out
+    of its reach: too far from its thumbprint, by way of squares that it can still get, for the
+    squares that it has left to spend.
 
     {steps.join("\n")}
 

@@ -16,6 +16,7 @@ test "a step names its piece and its squares" {
   expect said(:only_taker, ".+\n+.") == "Only the 2nd piece can get B1 A2."
   expect said(:too_far, "-") is none
   opening = "The 2nd piece has only a few shapes. Of those that leave the others room,"
+    + " and no square out of their reach,"
   expect said(:few_shapes, "+") == "{opening} all have A1."
   expect said(:few_shapes, "-") == "{opening} none has A1."
   expect said(:few_shapes, "+-") == "{opening} all have A1, and none has B1."
@@ -24,7 +25,7 @@ test "a step names its piece and its squares" {
 test "each other reason has its own sentence, which names the right squares" {
   expect said(:strikes_buffalo, "-") is none
   expect said(:just_enough, "+-") == "The 2nd piece has just enough room, so it takes A1."
-  expect said(:one_way, "+-") == "The 2nd piece can only grow into A1."
+  expect said(:one_way, "+-") == "From its thumbprint, the 2nd piece can only grow into A1."
   expect said(:bottleneck, "+-") == "The 2nd piece can't be finished without A1."
   opening = "The 2nd piece can't have B1, or it would"
   expect said(:strikes_waiting, "+-") == "{opening} strike a waiting piece."
