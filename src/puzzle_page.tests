@@ -36,3 +36,19 @@ test "the page shows just the puzzle's clay and thumbprints" {
 test "so does the page of each grade and pose" {
   expect_faithful(samples.all[each(0..samples.all.size)].made())
 }
+
+fn rules_of(made: Made) -> Text {
+  svg = draw(made.order, made.block, made.mold.puzzle)
+  lines = reading.after_each(group(svg, "id=\"rules\""), "<text")
+  lines.map(line => reading.between(line, ">", "<")).join(" ")
+}
+
+test "a hard page says to look for a square that no piece can get" {
+  expect rules_of(samples.all[8].made()).contains("a square that no piece can get")
+}
+
+test "a medium page says to look for clay that only later pieces can get" {
+  made = samples.all[13].made()
+  expect made.working.steps.any(step => step.reason is :behind_later_clay)
+  expect rules_of(made).contains("only later pieces can get")
+}

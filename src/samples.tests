@@ -27,7 +27,7 @@ pub fn Sample.made(self) -> Made {
   Made.of(@order, @block(), @mold()) else panic("the sample is unfit")
 }
 
-// No. 1 of each grade and pose, and then the most crowded answer page that has been found.
+// No. 1 of each grade and pose, and then some rare ones.
 pub const all: List<Sample> = [
   Sample {
     order: Order { number: 1, grade: :easy, pose: :standing },
@@ -238,6 +238,7 @@ pub const all: List<Sample> = [
       bbbbbEeddnnh
       """,
   },
+  // The most crowded answer page that has been found.
   Sample {
     order: Order { number: 1041, grade: :hard, pose: :standing },
     is_mirrored: false,
@@ -254,6 +255,25 @@ pub const all: List<Sample> = [
       ehh##cAc##DpP
       eeeeocacddddd
       EOooocacddddd
+      """,
+  },
+  // A medium one that needs the clay that only later pieces can get.
+  Sample {
+    order: Order { number: 570, grade: :medium, pose: :resting },
+    is_mirrored: false,
+    arrows: ">>v><>^^>v>^>^<>",
+    picture: """
+      lLlNnnnndddb
+      l#lnn#nnmhDb
+      l#####MmmhHb
+      lo###mmmmiIB
+      lOo######iig
+      loo#######ig
+      Eo#########g
+      eo###jc####G
+      eeejJjccppPg
+      kkkfffcaaaaa
+      KFffffcccCaA
       """,
   },
 ]
