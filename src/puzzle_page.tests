@@ -2,6 +2,7 @@ import ./maker { Made }
 import ./poses { Pose }
 import ./reading { group }
 import ./samples
+import ./solver { Reason }
 
 fn expect_faithful(made: Made) {
   (order, block, puzzle) = (made.order, made.block, made.mold.puzzle)
@@ -40,7 +41,7 @@ test "so does the page of each grade and pose" {
 fn rules_of(made: Made) -> Text {
   svg = draw(made.order, made.block, made.mold.puzzle)
   lines = reading.after_each(group(svg, "id=\"rules\""), "<text")
-  lines.map(line => reading.between(line, ">", "<")).join(" ")
+  lines.map(line => reading.between(line, ">", "<")).join(" ").replace("&#39;", "'")
 }
 
 test "a hard page says to look for a square that no piece can get" {
@@ -51,4 +52,26 @@ test "a medium page says to look for clay that only later pieces can get" {
   made = samples.all[13].made()
   expect made.working.steps.any(step => step.reason is :behind_later_clay)
   expect rules_of(made).contains("only later pieces can get")
+}
+
+// What a person has to be told to look for. The easy reasons come straight from the rules.
+fn hints_for(reason: Reason) -> List<Text> {
+  match reason {
+    :strikes_buffalo | :only_taker | :just_enough | :too_far | :one_way => []
+    :strikes_waiting | :in_the_way => []
+    :bottleneck => ["can't be finished without"]
+    :behind_later_clay => ["only later pieces can get"]
+    :few_shapes => ["few shapes", "too little room", "a square that no piece can get"]
+  }
+}
+
+test "a page names all the reasoning of its grade, and none that's harder" {
+  made = samples.all[each(0..samples.all.size)].made()
+  rules_text = rules_of(made)
+  for reason in Reason.all {
+    for hint in hints_for(reason) {
+      if reason.grade == made.order.grade { expect rules_text.contains(hint) }
+      if Int(reason.grade) > Int(made.order.grade) { expect not rules_text.contains(hint) }
+    }
+  }
 }
