@@ -22,10 +22,18 @@ const rules = """
   that's still waiting, or the buffalo, which fills every square that isn't ochre.
   """
 
-table advice(grade: Grade) -> Str {
-  :easy   => "Look for a square that only one piece can get. Mind the turns."
-  :medium => "You'll also need to ask which squares a piece can't be finished without."
-  :hard   => "At times you'll need to sketch a piece's few shapes, and see which leave room."
+fn advice(grade: Grade) -> Str {
+  match grade {
+    :easy => "Look for a square that only one piece can get. Mind the turns."
+    :medium => """
+      You'll also need to ask which squares a piece can't be finished without,
+      and, rarely, whether it would strike clay that only later pieces can get.
+      """
+    :hard => """
+      At times you'll need to sketch a piece's few shapes. Drop any that leaves
+      another piece too little room, or leaves a square that no piece can get.
+      """
+  }
 }
 
 // The letters over the columns and the numbers beside the rows.
