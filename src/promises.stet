@@ -10,11 +10,15 @@ pub type Made {
   pub readonly working: Working,
 }
   claim @block.pose == @order.pose
+  claim if @block.buffalo() returns buffalo { @mold.puzzle.buffalo == buffalo }
+  claim if @block.clay() returns clay { @mold.puzzle.clay == clay }
   claim @working.sheet.is_settled()
   claim every answer: Mold {
     if answer.puzzle == @mold.puzzle { @working.is_true_of(answer) }
   }
   claim is_of_grade(@working, @order.grade)
+  claim if @order.grade != :easy { is_too_hard_for(@mold.puzzle, :easy) }
+  claim if @order.grade == :hard { is_too_hard_for(@mold.puzzle, :medium) }
   claim turns_matter_twice(@working)
   claim has_sizes_of_grade(@mold, @order.grade)
   claim if @block.under_belly() returns belly {
@@ -26,6 +30,10 @@ pub type Made {
 spec fn is_of_grade(working: Working, grade: Grade) -> Bool {
   (grade == :easy or working.steps.count(step => step.reason.grade == grade) >= 3)
     and every step in working.steps { Int(step.reason.grade) <= Int(grade) }
+}
+
+spec fn is_too_hard_for(puzzle: Puzzle, grade: Grade) -> Bool {
+  if solver.solve(puzzle, grade) returns working { not working.sheet.is_settled() }
 }
 
 spec fn turns_matter_twice(working: Working) -> Bool {
