@@ -5,6 +5,11 @@
   examples, or promises. They're taken as promises that every puzzle keeps.
 - The brief doesn't say whether two pieces can share a turn, or turn a corner. They can't: one piece
   leaves on each turn, in one straight pull, right off the grid.
+- The brief only says that the pieces "lie apart" on the answer page. Each takes the nearest free place,
+  so about one page in a thousand has a piece whose arrow points at the hollow, as the 8th does in
+  No. 433, easy, walking. Should such a place be ruled out, at the cost of a wider scatter?
+- The brief doesn't say how much of the clay is "under the belly". It's taken to be the row that touches
+  the belly. The clay below that, between the legs, may be the first to leave.
 
 ## Rules that must always hold
 1. The printed answer works: every piece has its thumbprint's size, is in one piece, and slides out on
@@ -32,4 +37,5 @@
   buffalo's color. A number that the program picks is below a million.
 - On the answer page each piece has moved the way of its arrow, but may also be nudged aside to make room.
 - `make` creates its folder, and replaces pages of the same name. It exits with 1 if it can't save, and
-  keeps the pages that it has saved. A wrong command line exits with 2.
+  keeps the pages that it has saved. So it does if it can't print a page's name, as when piped to `head`,
+  and the last puzzle may then lack its answer page. A wrong command line exits with 2.

@@ -30,8 +30,8 @@ all three are on its pages.
 
 **Proved:**
 - **No other set of seams works** for any puzzle that's made (src/promises.stet). Each step of reasoning,
-  of every kind, is true of every answer (src/solver.stet), so none is a guess, and reasoning that
-  finishes ends at the answer's pieces.
+  of every kind, is true of every answer (src/solver.stet), and reasoning that finishes ends at the
+  answer's pieces. That a person could find those steps, without guessing, is only tested.
 - The check of an answer accepts exactly those that keep the rules (src/puzzle.stet): no piece strikes
   the buffalo or a waiting piece, however far it's pulled; every square of clay is in exactly one piece;
   and each piece is joined up, holds its thumbprint and has that size.
@@ -48,13 +48,17 @@ drawing the pages, wording the reasoning and reading the command line are only t
 - Its pieces have from 3 squares to 8, 9 or 11, and those under the belly wait for another piece.
 - The reasoning of an easier grade gets stuck, and its buffalo and clay are those of its pose.
 
-It's proved that no puzzle gets around the first three. The last check is itself only tested.
+It's proved that no puzzle gets around these. The proofs take the solver's word for which reason a step
+used, and for each reason's grade, and they take the pose's word for which squares are under the belly.
 
-**Only tested,** mostly on the 13 puzzles in src/samples.tests, which are No. 1 of each grade and pose
-and the crowded No. 1041, hard, standing:
+**Only tested,** mostly on the 14 puzzles in src/samples.tests, which are No. 1 of each grade and pose
+and two rare ones:
 - That a number, a grade and a pose still give the same pieces, thumbprints and arrows.
 - That the search for a puzzle ends, and that nothing panics.
-- That a harder reason is only used when the simpler ones are stuck.
+- That no step is a guess: a model of a person with a pencil (src/pencil.tests) gets each sentence of
+  `explain` from the ones before it, by the reason that it gives. It also follows 1,000 small molds.
+- That a harder reason is only used when the simpler ones are stuck, and that a medium or hard page names
+  all the reasoning of its own grade.
 - That a horn hooks over a square that can only go sideways.
 - That the pages show the puzzle and its answer: the clay, the thumbprints, the letters and numbers
   around the grid, the key's seams and turns, and the squares that the buffalo and its hollow cover.

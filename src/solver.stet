@@ -406,7 +406,7 @@ fn next_step(puzzle: Puzzle, sheet: Sheet, limit: Grade) -> Step? {
 pub fn solve(puzzle: Puzzle, limit: Grade) -> Working {
   claim every step in result.steps { Int(step.reason.grade) <= Int(limit) }
 
-  // No step is a guess.
+  // No step is wrong. That each follows from its reason is only tested, in words.tests.
   claim every answer: Mold {
     if answer.puzzle == puzzle { result.is_true_of(answer) }
   }
