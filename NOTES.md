@@ -1,15 +1,7 @@
 # Notes
 
 ## Open questions
-- The brief says "a horn hooks over one square" and "the clay under the belly must wait". They could be
-  examples, or promises. They're taken as promises that every puzzle keeps.
-- The brief doesn't say whether two pieces can share a turn, or turn a corner. They can't: one piece
-  leaves on each turn, in one straight pull, right off the grid.
-- The brief only says that the pieces "lie apart" on the answer page. Each takes the nearest free place,
-  so about one page in a thousand has a piece whose arrow points at the hollow, as the 8th does in
-  No. 433, easy, walking. Should such a place be ruled out, at the cost of a wider scatter?
-- The brief doesn't say how much of the clay is "under the belly". It's taken to be the row that touches
-  the belly. The clay below that, between the legs, may be the first to leave.
+None.
 
 ## Rules that must always hold
 1. The printed answer works: every piece has its thumbprint's size, is in one piece, and slides out on
@@ -19,23 +11,40 @@
 4. A horn always hooks over a square that can only go sideways, and the clay under the belly always has
    to wait for another piece.
 5. The pages show the real puzzle: the puzzle page gives no seam away, and on the answer page the pieces
-   lie apart, clear of the hollow and the hoofprints.
+   lie apart, clear of the hollow and the hoofprints. Nothing overlaps or leaves the sheet.
 6. My pencil shows clearly over the paint.
 7. The same number, grade and pose always give me the same puzzle.
+8. A right mark is never called wrong, and a wrong one is never let through.
+9. From any right, unfinished marks, a hint gives me a new, true square, by reasoning no harder than the
+   grade. So following hints always finishes the puzzle.
+10. A hint has no step that I must take on trust, and none that I don't need.
 
 ## Other rules
 - A square is all buffalo or all clay. The bare paper around the drawing counts as buffalo. The drawing
   may clip the edge of a square of clay, but keeps out of its middle half.
-- A piece may slide through the place of one that has already gone.
+- A turn is one straight pull of one piece, right off the grid. A piece may slide through the place of
+  one that has already gone.
 - Pieces have at least 3 squares, and at most 8, 9 or 11 by grade. No reasoning relies on that.
 - Harder grades have a slightly larger grid.
 - In every puzzle the turns rule something out at least twice, when sizes and arrows alone are stuck.
   A medium or hard one uses its own kind of reasoning at least three times.
 - "The clay under the belly waits" means that each piece with a square right under the belly has an
-  earlier piece in its path.
+  earlier piece in its path. The clay below that row may be the first to leave.
 - Unless a pose is chosen, consecutive numbers go through the four poses. The number also picks the
   buffalo's color. A number that the program picks is below a million.
-- On the answer page each piece has moved the way of its arrow, but may also be nudged aside to make room.
+- On the answer page each piece has moved the way of its arrow, but may also be nudged aside to make room,
+  even to where its arrow points at the hollow.
+- The answer page's key has the puzzle's letters and numbers, and squares at least 6 mm wide. Each
+  scattered piece has its turn beside its thumbprint, in type whose size is at least 2.5 mm.
+- Each puzzle page gives its own `hint` command, and a sample mark. That mark is the same on every page
+  and is right for no puzzle, so it gives nothing away.
+- `hint` quotes the first mark that it can't accept, and exits with 2. A mark has no spaces, and its
+  numbers are plain digits, which may have leading zeros.
+- A hint reasons in the order of `explain`, and stops at the first step that gives a piece a square. An
+  earlier step is printed whole, even if only one of its squares matters. "A few shapes" is four or fewer
+  at that point in the hint, so a step that's needed to get down to four is printed.
+- Under "a few shapes", a shape that would strike a waiting piece, or block an earlier one, has "no room"
+  for that piece.
 - `make` creates its folder, and replaces pages of the same name. It exits with 1 if it can't save, and
   keeps the pages that it has saved. So it does if it can't print a page's name, as when piped to `head`,
   and the last puzzle may then lack its answer page. A wrong command line exits with 2.
