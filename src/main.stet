@@ -1,8 +1,11 @@
 // The command line.
 import cli
 import io
+import system
 import ./answer_page
+import ./hint
 import ./maker { Number, Order }
+import ./marks { BadMark }
 import ./poses { Pose }
 import ./puzzle_page
 import ./solver { Grade }
@@ -14,6 +17,7 @@ data Options { command: Command }
 type Command =
   | make(Make)        // save puzzles and their answers as SVG pages
   | explain(Explain)  // print the reasoning that solves a puzzle, step by step
+  | hint(Hint)        // check what you've pencilled, and give one hint
 
 type Count = Int where it >= 1
 
@@ -35,6 +39,14 @@ data Explain {
   pose: Pose?,           // the pose on its page, if you chose one
 }
 
+data Hint {
+  number: Number,        // the number on the puzzle's page
+  marks: List<Text>,     // a piece's turn and its squares: 2:A1-D1,A9 is A1 to D1, and A9
+  grade: Grade = :easy,  // the grade on its page
+  pose: Pose?,           // the pose on its page, if you chose one
+  nudge: Bool,           // only say which piece to look at
+}
+
 Options is cli.Cli { command as "COMMAND" }
 
 Make is cli.Cli {
@@ -47,6 +59,10 @@ Make is cli.Cli {
 
 Explain is cli.Cli {
   number as "NUMBER", grade as "-g --grade", pose as "-p --pose"
+}
+
+Hint is cli.Cli {
+  number as "NUMBER", marks as "MARK", grade as "-g --grade", pose as "-p --pose"
 }
 
 // Unless a pose is chosen, the numbers go through all the poses in turn.
@@ -77,15 +93,29 @@ fn explain(options: Explain) {
   io.write_stdout(words.walkthrough(made))
 }
 
+fn give_hint(options: Hint) {
+  made = maker.make(order_for(options.number, options.grade, options.pose))
+  marked = marks.read(made.mold.puzzle, options.marks)
+  io.write_stdout(words.reply_text(hint.reply(made, marked), options.nudge))
+}
+
 fn run(command: Command) {
   match command {
     :make(options) => make(options)
     :explain(options) => explain(options)
+    :hint(options) => give_hint(options)
   }
 }
 
 fn main() -> u8 {
   options = cli.read<Options>("buffalo") catch e { return cli.report(e) }
-  run(options.command) catch e { return io.report(1, "buffalo: {e}") }
+  run(options.command) catch e {
+    return match e {
+      BadMark(bad) =>
+        io.report(2, "buffalo: the mark \"{system.unquoted_line(bad.mark)}\" {bad.fault.complaint}")
+      io.Error(error) => io.report(1, "buffalo: {error}")
+    }
+  }
+
   0
 }

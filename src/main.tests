@@ -60,6 +60,9 @@ test "a wrong command line is refused" with scenarios {
     "explain -1",
     "explain 1 -g fiendish",
     "explain 1 -p flying",
+    "hint",
+    "hint 1:A1",
+    "hint 1 -g fiendish",
     "make",
     "make out -c 0",
     "make out -n 9223372036854775807 -c 2",
@@ -67,5 +70,53 @@ test "a wrong command line is refused" with scenarios {
   with_tool(() => {
     result = run_command(arguments)
     expect result.exit_code == 2 and result.stdout == "" and result.stderr != ""
+  })
+}
+
+fn expect_hint(arguments: Str, lines: Str) {
+  with_tool(() => {
+    expect run_command("hint {arguments}") == CommandResult { stdout: "{lines}\n" }
+  })
+}
+
+test "hint lists just the mistakes, and a nudge just their pieces" with scenarios {
+  slips = "12:F8-H9,G10 9:B1,B4,A3,C2 10:G10 2:L1,L2,L5"
+  expect_hint(
+    "1 --pose standing {slips}",
+    """
+      The 2nd piece doesn't have L5.
+      The 9th piece doesn't have A3 B4.
+      The 12th piece doesn't have G10.
+      """,
+  )
+  expect_hint(
+    "1 --pose standing --nudge {slips}",
+    """
+      Look again at the 2nd piece.
+      Look again at the 9th piece.
+      Look again at the 12th piece.
+      """,
+  )
+}
+
+test "hint says when every seam is right" with scenarios {
+  seams = "1:H1,I1,J1 2:K1,L1,L2,L3 3:K2,K3 4:K5,L5,L6,L7,L8 5:A8,C8,A9,B9,C9,A10,B10"
+    + " 6:A5,B5,A6,B6,C6 7:J2,J3,I4,J4 8:A3,B4 9:B1,C1,D1,A2,C2,D2 10:C10,E10,F10,G10"
+    + " 11:E1,F1,E2,G2 12:F8,G8,H8,F9,G9,H9 13:K9,L9,I10,J10,K10 14:B7,C7 15:I2,G3,H3,I3,F4"
+  expect_hint(
+    "1 --pose standing {seams}{each("", " --nudge")}",
+    "Every seam is right. Let the buffalo go!",
+  )
+}
+
+test "a bad mark is quoted, and nothing else is printed" with scenarios {
+  (mark, complaint) = each(
+    ("9:A1-C2", "includes a square that isn't clay"),
+    ("16:a1", "names no piece"),
+    ("-1:A1,", "isn't written like 2:A1-D1,A9"),
+  )
+  with_tool(() => {
+    expect run_command("hint 1 --pose standing 2:L5 {mark}")
+      == CommandResult { exit_code: 2, stderr: "buffalo: the mark \"{mark}\" {complaint}\n" }
   })
 }

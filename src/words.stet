@@ -1,5 +1,6 @@
-// The wording of a puzzle's name and of its reasoning.
+// The wording of a puzzle's name, its reasoning and its hints.
 import ./grid { Square, Squares }
+import ./hint { Reply }
 import ./maker { Made, Order }
 import ./solver { Step }
 
@@ -19,9 +20,11 @@ pub fn caption(order: Order) -> Text { "No. {order.number} · {order.grade} · {
 
 fn names(squares: Squares) -> Text { squares.list().map(square => square.name()).join(" ") }
 
+fn piece_name(turn: Int) -> Text { "{turn + 1}{turn_suffix(turn)} piece" }
+
 // Returns none for a step that can be seen at a glance, of which there are very many.
 fn describe(step: Step) -> Text? {
-  piece = "{step.turn + 1}{turn_suffix(step.turn)} piece"
+  piece = piece_name(step.turn)
   (takes, loses) = (names(step.takes), names(step.loses))
   match step.reason {
     :strikes_buffalo | :too_far => none
@@ -75,4 +78,23 @@ pub fn walkthrough(made: Made) -> Text {
     {answer_table(made)}
 
     """
+}
+
+// What `hint` prints. A nudge names no square.
+pub fn reply_text(reply: Reply, is_nudge: Bool) -> Text {
+  var text = ""
+  match reply {
+    :mistakes(wrong) => for turn, squares in wrong {
+      if squares.is_empty() { continue }
+      text += if is_nudge {
+        "Look again at the {piece_name(turn)}.\n"
+      } else {
+        "The {piece_name(turn)} doesn't have {names(squares)}.\n"
+      }
+    }
+    :finished => text += "Every seam is right. Let the buffalo go!\n"
+    :right_so_far(to_go) => text += "Right so far. Squares to go: {to_go}.\n"
+  }
+
+  text
 }
