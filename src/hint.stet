@@ -1,11 +1,28 @@
-// Checks a solver's marks against the answer.
+// Checks a solver's marks against the answer, and reasons from them to one more square.
 import ./grid { Squares }
 import ./maker { Made }
+import ./puzzle { Puzzle }
+import ./solver { Grade, Sheet, Step }
+
+// `last` gives a piece a new square. The steps that lead up to it only rule squares out.
+pub data Hint { lead_up: List<Step>, last: Step }
 
 pub type Reply =
   | mistakes(List<Squares>)  // for each piece, the squares marked for it that it doesn't have
   | finished
-  | right_so_far(to_go: Int)
+  | right_so_far(to_go: Int, hint: Hint)
+
+// Reasons as `solver.solve` does, until a step gives a piece a square. Right marks only strengthen
+// each reason, so reasoning that finishes a blank page can't get stuck here.
+fn reason_to_a_square(puzzle: Puzzle, start: Sheet, grade: Grade) -> Hint {
+  var sheet = start, lead_up = List<Step>()
+  loop {
+    step = solver.next_step(puzzle, sheet, grade) else panic("the reasoning is stuck")
+    if not step.takes.is_empty() { return Hint { lead_up, last: step } }
+    sheet.apply(step)
+    lead_up.push(step)
+  }
+}
 
 // `marked` has the squares that are marked for each piece, in turn order.
 pub fn reply(made: Made, marked: [Squares]) -> Reply {
@@ -15,8 +32,8 @@ pub fn reply(made: Made, marked: [Squares]) -> Reply {
   wrong = List.filled_by(marked.size, turn => marked[turn].minus(made.mold.pieces[turn]))
   if wrong.any(squares => not squares.is_empty()) { return :mistakes(wrong) }
 
-  thumbprints = Squares.of(puzzle.thumbprints.map(print => print.square))
-  unmarked = puzzle.clay.minus(grid.union(marked)).minus(thumbprints)
+  sheet = Sheet.marked(puzzle, marked)
+  unmarked = puzzle.clay.minus(grid.union(sheet.held))
   if unmarked.is_empty() { return :finished }
-  :right_so_far(unmarked.size())
+  :right_so_far(unmarked.size(), reason_to_a_square(puzzle, sheet, made.order.grade))
 }

@@ -120,3 +120,20 @@ test "a bad mark is quoted, and nothing else is printed" with scenarios {
       == CommandResult { exit_code: 2, stderr: "buffalo: the mark \"{mark}\" {complaint}\n" }
   })
 }
+
+test "a hint from a blank page is the first step of explain" with scenarios {
+  expect_hint(
+    "1 --pose standing",
+    "Right so far. Squares to go: 64.\nOnly the 15th piece can get F4.",
+  )
+}
+
+test "a nudge names just the piece of the hint's last step" with scenarios {
+  set_time_limit(120s)
+  pencilled = "1:J1,K1 2:A5-A7,A9-A11 3:D11,F11 4:K11 5:C10 6:A1,C1-E1,A2,B2 7:F7-E8,E9,E10"
+    + " 9:I2,I3 10:H8,I8,H9 11:C8,D9 12:J5"
+  expect_hint(
+    "15 --grade medium --nudge {pencilled}",
+    "Right so far. Squares to go: 30.\nLook at the 1st piece.",
+  )
+}

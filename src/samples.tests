@@ -1,6 +1,7 @@
 // Puzzles as the first release printed them. People may have these on paper, so the maker has to go
 // on making them: if it doesn't, mend the maker and leave these alone.
-import ./grid { Square }
+import random
+import ./grid { Square, Squares }
 import ./maker { Made, Order }
 import ./model
 import ./poses { Block }
@@ -25,6 +26,11 @@ pub fn Sample.block(self) -> Block {
 // The same as `maker.make(@order)`, without the long search.
 pub fn Sample.made(self) -> Made {
   Made.of(@order, @block(), @mold()) else panic("the sample is unfit")
+}
+
+// Marks about this share of each piece's squares, whether or not they're joined up.
+pub fn right_marks(pieces: [Squares], share: F64, edit rng: random.Rng) -> List<Squares> {
+  pieces.map(piece => Squares.of(piece.list().filter(_ => rng.chance(share))))
 }
 
 // No. 1 of each grade and pose, and then some rare ones.

@@ -63,19 +63,37 @@ pub spec fn Working.is_true_of(self, answer: Mold) -> Bool {
   @sheet.admits(answer) and every step in @steps { step.is_true_of(answer) }
 }
 
-fn Sheet.new(puzzle: Puzzle) -> Sheet {
+// Each piece starts with its thumbprint, and with the squares that are marked for it.
+pub fn Sheet.marked(puzzle: Puzzle, marked: [Squares]) -> Sheet {
   claim every answer: Mold {
-    if answer.puzzle == puzzle { result.admits(answer) }
+    if answer.puzzle == puzzle and are_right(marked, answer) { result.admits(answer) }
   } by {
     pieces_share_clay(answer)
   }
 
-  held = puzzle.thumbprints.map(thumbprint => Squares.of([thumbprint.square]))
+  held = List.filled_by(puzzle.thumbprints.size, turn => {
+    marked[turn].plus(Squares.of([puzzle.thumbprints[turn].square]))
+  })
+
   unmarked = puzzle.clay.minus(grid.union(held))
   Sheet { held, possible: held.map(own => own.plus(unmarked)) }
 }
 
-fn Sheet.apply(edit self, step: Step) {
+// Whether each piece has all the squares that are marked for it.
+pub spec fn are_right(marked: [Squares], answer: Mold) -> Bool {
+  marked.size == answer.pieces.size
+    and every turn, piece in answer.pieces { is_subset(marked[turn], piece) }
+}
+
+fn Sheet.new(puzzle: Puzzle) -> Sheet {
+  claim every answer: Mold {
+    if answer.puzzle == puzzle { result.admits(answer) }
+  }
+
+  Sheet.marked(puzzle, List.filled(puzzle.thumbprints.size, Squares()))
+}
+
+pub fn Sheet.apply(edit self, step: Step) {
   claim every answer: Mold {
     if (old self).admits(answer) and step.is_true_of(answer) { @admits(answer) }
   } by {
@@ -380,7 +398,7 @@ fn find(puzzle: Puzzle, sheet: Sheet, reason: Reason, turn: Int) -> Finding {
   }
 }
 
-fn next_step(puzzle: Puzzle, sheet: Sheet, limit: Grade) -> Step? {
+pub fn next_step(puzzle: Puzzle, sheet: Sheet, limit: Grade) -> Step? {
   claim if result is some(step) { Int(step.reason.grade) <= Int(limit) }
   claim if result is some(step) {
     every answer: Mold {

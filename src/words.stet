@@ -1,6 +1,6 @@
 // The wording of a puzzle's name, its reasoning and its hints.
 import ./grid { Square, Squares }
-import ./hint { Reply }
+import ./hint { Hint, Reply }
 import ./maker { Made, Order }
 import ./solver { Step }
 
@@ -80,6 +80,10 @@ pub fn walkthrough(made: Made) -> Text {
     """
 }
 
+fn hint_text(hint: Hint) -> Text {
+  (hint.lead_up + [hint.last]).filter_map(step => describe(step)).join("\n") + "\n"
+}
+
 // What `hint` prints. A nudge names no square.
 pub fn reply_text(reply: Reply, is_nudge: Bool) -> Text {
   var text = ""
@@ -93,7 +97,10 @@ pub fn reply_text(reply: Reply, is_nudge: Bool) -> Text {
       }
     }
     :finished => text += "Every seam is right. Let the buffalo go!\n"
-    :right_so_far(to_go) => text += "Right so far. Squares to go: {to_go}.\n"
+    :right_so_far(to_go, hint) => {
+      text += "Right so far. Squares to go: {to_go}.\n"
+      text += if is_nudge { "Look at the {piece_name(hint.last.turn)}.\n" } else { hint_text(hint) }
+    }
   }
 
   text
