@@ -20,8 +20,41 @@ fn reason_to_a_square(puzzle: Puzzle, start: Sheet, grade: Grade) -> Hint {
     step = solver.next_step(puzzle, sheet, grade) else panic("the reasoning is stuck")
     if not step.takes.is_empty() { return Hint { lead_up, last: step } }
     sheet.apply(step)
-    lead_up.push(step)
+    if not solver.granted.has(step.reason) { lead_up.push(step) }
   }
+}
+
+// Whether each step follows from the start, the steps before it and what's taken for granted.
+fn Hint.holds_up(self, puzzle: Puzzle, start: Sheet) -> Bool {
+  var sheet = start
+  for step in @lead_up + [@last] {
+    sheet.take_for_granted(puzzle)
+    if not step.follows_from(puzzle, sheet) { return false }
+    sheet.apply(step)
+  }
+
+  true
+}
+
+fn Hint.without(self, at: Int) -> Hint {
+  Hint { ..self, lead_up: @lead_up[..at] + @lead_up[at + 1..] }
+}
+
+// The place of the latest step that the others can do without.
+fn Hint.spare_step(self, puzzle: Puzzle, start: Sheet) -> Int? {
+  for at in reverse 0..@lead_up.size {
+    if @without(at).holds_up(puzzle, start) { return at }
+  }
+
+  none
+}
+
+// The sheet has to be right and unfinished, and `grade` has to be enough to solve the puzzle.
+pub fn Hint.new(puzzle: Puzzle, start: Sheet, grade: Grade) -> Hint {
+  var hint = reason_to_a_square(puzzle, start, grade)
+  if not hint.holds_up(puzzle, start) { panic("a step doesn't follow") }
+  while hint.spare_step(puzzle, start) is some(at) { hint = hint.without(at) }
+  hint
 }
 
 // `marked` has the squares that are marked for each piece, in turn order.
@@ -35,5 +68,5 @@ pub fn reply(made: Made, marked: [Squares]) -> Reply {
   sheet = Sheet.marked(puzzle, marked)
   unmarked = puzzle.clay.minus(grid.union(sheet.held))
   if unmarked.is_empty() { return :finished }
-  :right_so_far(unmarked.size(), reason_to_a_square(puzzle, sheet, made.order.grade))
+  :right_so_far(unmarked.size(), Hint(puzzle, sheet, made.order.grade))
 }

@@ -137,3 +137,15 @@ test "a nudge names just the piece of the hint's last step" with scenarios {
     "Right so far. Squares to go: 30.\nLook at the 1st piece.",
   )
 }
+
+test "a hint has just the steps that its last one needs" with scenarios {
+  expect_hint(
+    "14 14:F4 1:d2-c2 2:A9,A10-C10 8:F8,G8 8:G8-G9,H9 11:A2 13:C6,b7",
+    """
+      Right so far. Squares to go: 53.
+      The 6th piece can't have G3 G4 H4 I4 J4 K4, or it would strike a waiting piece.
+      The 9th piece can't have H4 L5 L6 L7 L8 L9, or it would strike a waiting piece.
+      Only the 12th piece can get L5.
+      """,
+  )
+}

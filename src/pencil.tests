@@ -81,6 +81,8 @@ pub fn Paper.write(edit self, turn: Int, takes: [Square], loses: [Square]) {
   @cross_out_far_squares()
 }
 
+pub fn Paper.is_marked(self, square: Square) -> Bool { @sketches.any(it => it.held.has(square)) }
+
 // The turns of the pieces that have the square, or still might.
 pub fn Paper.takers(self, square: Square) -> List<Int> {
   List.filled_by(@sketches.size, turn => turn).filter(turn => @sketches[turn].may_have(square))

@@ -22,6 +22,9 @@ pub table Reason    | grade: Grade {
   few_shapes        | :hard
 }
 
+// What a walkthrough's opening takes for granted, and so has no sentences for.
+pub const granted: List<Reason> = [:strikes_buffalo, :too_far]
+
 // The most shapes of one piece that a person is asked to compare.
 pub const max_shapes = 4
 
@@ -418,6 +421,23 @@ pub fn next_step(puzzle: Puzzle, sheet: Sheet, limit: Grade) -> Step? {
   }
 
   none
+}
+
+// Crosses out all that's taken for granted. One round is enough, since no piece gets to a square by
+// way of one that's out of its reach.
+pub fn Sheet.take_for_granted(edit self, puzzle: Puzzle) {
+  for reason in granted {
+    for turn in 0..puzzle.thumbprints.size {
+      loses = find(puzzle, self, reason, turn).loses.within(@open(turn))
+      @apply(Step { reason, turn, takes: Squares(), loses })
+    }
+  }
+}
+
+// Whether all of the step follows from what's on the sheet, by the reason that it gives.
+pub fn Step.follows_from(self, puzzle: Puzzle, sheet: Sheet) -> Bool {
+  finding = find(puzzle, sheet, @reason, @turn)
+  finding.takes.covers(@takes) and finding.loses.covers(@loses)
 }
 
 // Reasons as far as it can, using nothing harder than `limit`. The puzzle has to have an answer.

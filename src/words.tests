@@ -1,8 +1,9 @@
+import random
 import ./model
 import ./pencil { Paper }
 import ./puzzle { Puzzle }
 import ./samples
-import ./solver { Reason }
+import ./solver { Grade, Reason, Sheet }
 
 expect [0, 1, 2, 3, 10, 11, 12, 20].map(turn => "{turn + 1}{turn_suffix(turn)}").join(" ")
   == "1st 2nd 3rd 4th 11th 12th 13th 21st"
@@ -122,7 +123,8 @@ fn follows(paper: Paper, sentence: Str) -> Bool {
     loses.all(square => paper.strikes_later_clay(turn, square))
   } else {
     var shapes = paper.shapes(turn)
-    expect sentence.contains("only a few shapes") and shapes.size <= 4
+    expect sentence.contains("only a few shapes")
+    if shapes.size > 4 { return false }
     if sentence.contains("leave the others room") {
       shapes.retain(shape => paper.leaves_others_room(turn, shape))
     }
@@ -137,9 +139,9 @@ fn follows(paper: Paper, sentence: Str) -> Bool {
 }
 
 // The sentences that a reader would have to take on trust.
-fn leaps(puzzle: Puzzle, steps: [Step]) -> List<Text> {
-  var paper = Paper(puzzle), found = List<Text>()
-  for sentence in steps.filter_map(step => describe(step)) {
+fn leaps(take paper: Paper, sentences: [Text]) -> List<Text> {
+  var found = List<Text>()
+  for sentence in sentences {
     if not follows(paper, sentence) { found.push(sentence) }
     (turn, takes, loses) = read_sentence(sentence)
     paper.write(turn, takes.list(), loses.list())
@@ -150,7 +152,7 @@ fn leaps(puzzle: Puzzle, steps: [Step]) -> List<Text> {
 
 test "each sentence follows from the ones before it, by the reason that it gives" {
   made = samples.all[each(0..samples.all.size)].made()
-  expect leaps(made.mold.puzzle, made.working.steps) == []
+  expect leaps(Paper(made.mold.puzzle), made.working.steps.filter_map(step => describe(step))) == []
 }
 
 test "so it does in small molds, which use every kind of reason" {
@@ -159,9 +161,69 @@ test "so it does in small molds, which use every kind of reason" {
   for seed in 0..1000 {
     puzzle = model.any_puzzle(seed)
     steps = solver.solve(puzzle, :hard).steps
-    expect leaps(puzzle, steps) == []
+    expect leaps(Paper(puzzle), steps.filter_map(step => describe(step))) == []
     used.extend(steps.map(step => step.reason))
   }
 
   expect used == Set.of(Reason.all)
+}
+
+// Reads each hint as it's printed, and pencils in its last step, until the puzzle is finished.
+// Returns the hints.
+fn follow_hints(puzzle: Puzzle, grade: Grade, take marked: List<Squares>) -> List<Hint> {
+  var paper = Paper(puzzle), hints = List<Hint>()
+  for turn, print in puzzle.thumbprints {
+    paper.write(turn, marked[turn].list().filter(square => square != print.square), [])
+  }
+
+  while puzzle.clay.list().any(square => not paper.is_marked(square)) {
+    hint = Hint(puzzle, Sheet.marked(puzzle, marked), grade)
+    sentences = hint_text(hint).lines().map(line => "{line}")
+    expect leaps(paper, sentences) == []
+    for at in 0..sentences.size - 1 {
+      expect read_sentence(sentences[at]).1.is_empty()
+      expect leaps(paper, sentences[..at] + sentences[at + 1..]) != []
+    }
+
+    (turn, takes, _) = read_sentence(sentences[sentences.size - 1])
+    expect not takes.is_empty() and not takes.list().any(square => paper.is_marked(square))
+    paper.write(turn, takes.list(), [])
+    marked[turn] = marked[turn].plus(takes)
+    hints.push(hint)
+  }
+
+  hints
+}
+
+test "a hint has no step to take on trust, and none to spare" {
+  set_time_limit(120s)
+  sample = samples.all[each(0..samples.all.size)]
+  mold = sample.mold()
+  var rng = random.new(sample.order.number)
+  marked = samples.right_marks(mold.pieces, each(0.0, 0.2), edit rng)
+  _ = follow_hints(mold.puzzle, sample.order.grade, marked)
+}
+
+test "nor has it in small molds, whose hints use all but the rarest kind of sentence" {
+  set_time_limit(120s)
+  var rng = random.new(0), used = Set<Reason>()
+  for seed in 0..1000 {
+    puzzle = model.any_puzzle(seed)
+    grade = Grade.all.first_where(it => solver.solve(puzzle, it).is_solved()) else continue
+    pieces = solver.solve(puzzle, grade).sheet.held
+    for share in [0.0, 0.2] {
+      for hint in follow_hints(puzzle, grade, samples.right_marks(pieces, share, edit rng)) {
+        used.extend((hint.lead_up + [hint.last]).map(step => step.reason))
+      }
+    }
+  }
+
+  expect Reason.all.filter(reason => not used.has(reason))
+    == [:strikes_buffalo, :too_far, :behind_later_clay]
+}
+
+test "nor when it needs clay that only later pieces can get" {
+  puzzle = samples.all[13].mold().puzzle
+  hints = follow_hints(puzzle, :medium, List.filled(puzzle.thumbprints.size, Squares()))
+  expect hints.any(hint => hint.lead_up.any(step => step.reason is :behind_later_clay))
 }
