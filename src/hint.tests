@@ -28,15 +28,15 @@ fn follow_hints(made: Made, take marked: List<Squares>) -> List<Step> {
       return taken
     }
 
-    Step { turn, takes, .. } = hint.last
+    Step { turn, takes, .. } = hint.last.step
     expect to_go == unmarked.size and not takes.is_empty()
     expect takes.list().all(square => unmarked.has(square) and made.mold.pieces[turn].has(square))
-    for step in hint.lead_up + [hint.last] {
-      expect Int(step.reason.grade) <= Int(made.order.grade)
+    for line in hint.lead_up + [hint.last] {
+      expect Int(line.step.reason.grade) <= Int(made.order.grade)
     }
 
     marked[turn] = marked[turn].plus(takes)
-    taken.push(hint.last)
+    taken.push(hint.last.step)
   }
 }
 

@@ -137,17 +137,17 @@ fn Paper.bars(self, turn: Int, shape: [Square], other: Int, square: Square) -> B
     }
 }
 
-pub fn Paper.leaves_others_room(self, turn: Int, shape: [Square]) -> Bool {
-  for other, sketch in @sketches {
-    if other == turn { continue }
-    if sketch.held.any(it => @bars(turn, shape, other, it)) { return false }
-    if not sketch.without(it => @bars(turn, shape, other, it)).has_room() { return false }
-  }
-
-  true
+// The turns of the pieces that the shape leaves without room.
+pub fn Paper.crowded_out(self, turn: Int, shape: [Square]) -> List<Int> {
+  List.filled_by(@sketches.size, other => other).filter(other => {
+    sketch = @sketches[other]
+    other != turn
+      and (sketch.held.any(it => @bars(turn, shape, other, it))
+        or not sketch.without(it => @bars(turn, shape, other, it)).has_room())
+  })
 }
 
-pub fn Paper.strands_a_square(self, turn: Int, shape: [Square]) -> Bool {
+pub fn Paper.stranded(self, turn: Int, shape: [Square]) -> List<Square> {
   var covered = Set.of(shape)
   for other, sketch in @sketches {
     if other != turn {
@@ -155,5 +155,5 @@ pub fn Paper.strands_a_square(self, turn: Int, shape: [Square]) -> Bool {
     }
   }
 
-  @puzzle.clay.list().any(square => not covered.has(square))
+  @puzzle.clay.list().filter(square => not covered.has(square))
 }

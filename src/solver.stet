@@ -274,11 +274,18 @@ fn Outline.list_shapes(self, edit shapes: List<Squares>) {
   @without(exit).list_shapes(edit shapes)
 }
 
+pub type Verdict =
+  | fits
+  | no_room(turn: Int)  // the earliest piece that's left without room
+  | strands(Squares)    // all the clay that no piece could get
+
 // Whether giving a piece this shape leaves room for every other piece, and a taker for every
 // square. It looks no further than that, since following a shape up would be guessing.
-fn leaves_room(puzzle: Puzzle, sheet: Sheet, turn: Int, shape: Squares) -> Bool {
+fn judge(puzzle: Puzzle, sheet: Sheet, turn: Int, shape: Squares) -> Verdict {
   claim every answer: Mold {
-    if answer.puzzle == puzzle and sheet.admits(answer) and answer.pieces[turn] == shape { result }
+    if answer.puzzle == puzzle and sheet.admits(answer) and answer.pieces[turn] == shape {
+      result is :fits
+    }
   } by {
     pieces_share_clay(answer)
   }
@@ -305,7 +312,7 @@ fn leaves_room(puzzle: Puzzle, sheet: Sheet, turn: Int, shape: Squares) -> Bool 
       pieces_keep_clear(answer, turn, other)
     }
 
-    if barred.meets(piece.held) or not piece.has_room() { return false }
+    if barred.meets(piece.held) or not piece.has_room() { return :no_room(other) }
     prove is_subset(piece.possible, sheet.possible[other])
     prove every answer: Mold {
       if answer.puzzle == puzzle and sheet.admits(answer) {
@@ -319,7 +326,17 @@ fn leaves_room(puzzle: Puzzle, sheet: Sheet, turn: Int, shape: Squares) -> Bool 
   }
 
   proof grid.same_squares(covered, puzzle.clay)
-  covered == puzzle.clay
+  if covered == puzzle.clay { :fits } else { :strands(puzzle.clay.minus(covered)) }
+}
+
+pub data Shape { squares: Squares, verdict: Verdict }
+
+// The shapes that a `few_shapes` step compares, in reading order.
+pub fn Sheet.few_shapes(self, puzzle: Puzzle, turn: Int) -> List<Shape> {
+  var shapes = List<Squares>()
+  @outline(puzzle, turn).list_shapes(edit shapes)
+  shapes.sort_by(shape => shape.list().map(square => (square.y, square.x)))
+  shapes.map(squares => Shape { squares, verdict: judge(puzzle, self, turn, squares) })
 }
 
 // If the piece has only a few shapes, finds what the workable ones agree on.
@@ -333,7 +350,7 @@ fn compare_shapes(puzzle: Puzzle, sheet: Sheet, turn: Int) -> Finding {
   piece.list_shapes(edit shapes)
   if shapes.size > max_shapes { return Finding {} }
 
-  shapes.retain(shape => leaves_room(puzzle, sheet, turn, shape))
+  shapes.retain(shape => judge(puzzle, sheet, turn, shape) is :fits)
   var shared = piece.possible
   for shape in shapes { shared = shared.within(shape) }
   Finding { takes: shared, loses: piece.possible.minus(grid.union(shapes)) }

@@ -2,7 +2,7 @@
 import ./grid { Square, Squares }
 import ./hint { Hint, Reply }
 import ./maker { Made, Order }
-import ./solver { Step }
+import ./solver { Step, Verdict }
 
 // The letters after a turn's number, as in "3rd". Turns count from 0.
 pub fn turn_suffix(turn: Int) -> Str {
@@ -80,8 +80,24 @@ pub fn walkthrough(made: Made) -> Text {
     """
 }
 
+fn verdict_text(verdict: Verdict) -> Text {
+  match verdict {
+    :fits => "fits"
+    :no_room(turn) => "no room for the {piece_name(turn)}"
+    :strands(squares) => "strands {names(squares)}"
+  }
+}
+
 fn hint_text(hint: Hint) -> Text {
-  (hint.lead_up + [hint.last]).filter_map(step => describe(step)).join("\n") + "\n"
+  var text = ""
+  for line in hint.lead_up + [hint.last] {
+    text += (describe(line.step) else panic("a hint has a step that's taken for granted")) + "\n"
+    for shape in line.shapes {
+      text += "  {names(shape.squares)}: {verdict_text(shape.verdict)}\n"
+    }
+  }
+
+  text
 }
 
 // What `hint` prints. A nudge names no square.
@@ -99,7 +115,11 @@ pub fn reply_text(reply: Reply, is_nudge: Bool) -> Text {
     :finished => text += "Every seam is right. Let the buffalo go!\n"
     :right_so_far(to_go, hint) => {
       text += "Right so far. Squares to go: {to_go}.\n"
-      text += if is_nudge { "Look at the {piece_name(hint.last.turn)}.\n" } else { hint_text(hint) }
+      text += if is_nudge {
+        "Look at the {piece_name(hint.last.step.turn)}.\n"
+      } else {
+        hint_text(hint)
+      }
     }
   }
 

@@ -126,11 +126,11 @@ fn follows(paper: Paper, sentence: Str) -> Bool {
     expect sentence.contains("only a few shapes")
     if shapes.size > 4 { return false }
     if sentence.contains("leave the others room") {
-      shapes.retain(shape => paper.leaves_others_room(turn, shape))
+      shapes.retain(shape => paper.crowded_out(turn, shape).is_empty())
     }
 
     if sentence.contains("no square out of their reach") {
-      shapes.retain(shape => not paper.strands_a_square(turn, shape))
+      shapes.retain(shape => paper.stranded(turn, shape).is_empty())
     }
 
     not shapes.is_empty()
@@ -168,6 +168,34 @@ test "so it does in small molds, which use every kind of reason" {
   expect used == Set.of(Reason.all)
 }
 
+// The sentences, with the shapes that a person would list under them.
+fn with_shapes(take paper: Paper, sentences: [Text]) -> Text {
+  var text = ""
+  for sentence in sentences {
+    text += "{sentence}\n"
+    (turn, takes, loses) = read_sentence(sentence)
+    if sentence.contains("few shapes") {
+      // The model tries each square in reading order, with it before without it.
+      for shape in paper.shapes(turn) {
+        stranded = Squares.of(paper.stranded(turn, shape))
+        verdict = if paper.crowded_out(turn, shape).first() is some(other) {
+          "no room for the {other + 1}{turn_suffix(other)} piece"
+        } else if stranded.is_empty() {
+          "fits"
+        } else {
+          "strands {names(stranded)}"
+        }
+
+        text += "  {names(Squares.of(shape))}: {verdict}\n"
+      }
+    }
+
+    paper.write(turn, takes.list(), loses.list())
+  }
+
+  text
+}
+
 // Reads each hint as it's printed, and pencils in its last step, until the puzzle is finished.
 // Returns the hints.
 fn follow_hints(puzzle: Puzzle, grade: Grade, take marked: List<Squares>) -> List<Hint> {
@@ -178,7 +206,9 @@ fn follow_hints(puzzle: Puzzle, grade: Grade, take marked: List<Squares>) -> Lis
 
   while puzzle.clay.list().any(square => not paper.is_marked(square)) {
     hint = Hint(puzzle, Sheet.marked(puzzle, marked), grade)
-    sentences = hint_text(hint).lines().map(line => "{line}")
+    text = hint_text(hint)
+    sentences = text.lines().filter(line => not line.starts_with(" ")).map(line => "{line}")
+    expect text == with_shapes(paper, sentences)
     expect leaps(paper, sentences) == []
     for at in 0..sentences.size - 1 {
       expect read_sentence(sentences[at]).1.is_empty()
@@ -213,7 +243,7 @@ test "nor has it in small molds, whose hints use all but the rarest kind of sent
     pieces = solver.solve(puzzle, grade).sheet.held
     for share in [0.0, 0.2] {
       for hint in follow_hints(puzzle, grade, samples.right_marks(pieces, share, edit rng)) {
-        used.extend((hint.lead_up + [hint.last]).map(step => step.reason))
+        used.extend((hint.lead_up + [hint.last]).map(line => line.step.reason))
       }
     }
   }
@@ -225,5 +255,11 @@ test "nor has it in small molds, whose hints use all but the rarest kind of sent
 test "nor when it needs clay that only later pieces can get" {
   puzzle = samples.all[13].mold().puzzle
   hints = follow_hints(puzzle, :medium, List.filled(puzzle.thumbprints.size, Squares()))
-  expect hints.any(hint => hint.lead_up.any(step => step.reason is :behind_later_clay))
+  expect hints.any(hint => hint.lead_up.any(line => line.step.reason is :behind_later_clay))
+}
+
+test "shapes are listed under an earlier step too" {
+  puzzle = samples.all[9].mold().puzzle
+  hints = follow_hints(puzzle, :hard, List.filled(puzzle.thumbprints.size, Squares()))
+  expect hints.any(hint => hint.lead_up.any(line => not line.shapes.is_empty()))
 }
