@@ -36,6 +36,15 @@ fn advice(grade: Grade) -> Str {
   }
 }
 
+// The example is all clay on every grid, but would take a piece of 12 squares to join up. So it's
+// right for no puzzle, and can't give a seam away.
+fn offer_of_help(order: Order) -> Text {
+  """
+    Stuck? Run: buffalo hint {order.number} --grade {order.grade} --pose {order.pose}
+    Add your own marks, as turn:squares. A made-up example: 2:A1-D1,A9
+    """
+}
+
 // The letters over the columns and the numbers beside the rows.
 fn labels(block: Block) -> Html {
   var texts = List<Html>()
@@ -68,12 +77,13 @@ pub fn draw(order: Order, block: Block, puzzle: Puzzle) -> Text {
   mold = page.placed(left, top, size, board(order, block, puzzle, edit rng))
 
   sample = Thumbprint { square: Square { x: 0, y: 0 }, size: 5, direction: :right }
-  legend = page.placed(240, 2385, 170, page.thumbprint(sample, 1, edit rng))
+  legend = page.placed(240, 2325, 170, page.thumbprint(sample, 1, edit rng))
   closing = "Just one set of seams works, and you never have to guess.\n{advice(order.grade)}"
   body: Html = """
     <g text-anchor="middle">{page.paragraph(page.width / 2, 405, story)}</g>
     <g id="mold">{mold}</g>
-    <g id="rules">{legend}{page.paragraph(460, 2410, rules)}{page.paragraph(460, 2660, closing)}</g>
+    <g id="rules">{legend}{page.paragraph(460, 2350, rules)}{page.paragraph(460, 2590, closing)}</g>
+    <g id="help" fill="#86462c">{page.paragraph(460, 2780, offer_of_help(order))}</g>
 
     """
   page.document("Let the Buffalo Go", order, body)

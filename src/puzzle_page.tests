@@ -1,4 +1,5 @@
 import ./maker { Made }
+import ./marks
 import ./poses { Pose }
 import ./reading { group }
 import ./samples
@@ -26,7 +27,7 @@ fn expect_faithful(made: Made) {
   size = reading.square_size(mold)
   expect size >= 120
   expect left - size / 2 >= 100 and left + size * block.width <= 2000
-  expect top - size / 2 >= 470 and top + size * block.height <= 2350
+  expect top - size / 2 >= 470 and top + size * block.height <= 2290
 }
 
 test "the page shows just the puzzle's clay and thumbprints" {
@@ -74,4 +75,31 @@ test "a page names all the reasoning of its grade, and none that's harder" {
       if Int(reason.grade) > Int(made.order.grade) { expect not rules_text.contains(hint) }
     }
   }
+}
+
+test "a page gives its own hint command, and a sample mark that gives nothing away" {
+  made = samples.all[each(0..samples.all.size)].made()
+  Order { number, grade, pose } = made.order
+  svg = draw(made.order, made.block, made.mold.puzzle)
+  [(_, command), (_, example)] =
+    reading.texts(group(svg, "id=\"help\"")) else panic("there aren't two lines")
+  expect command.ends_with(" buffalo hint {number} --grade {grade} --pose {pose}")
+  expect example.ends_with(" made-up example: 2:A1-D1,A9")
+
+  marked = marks.read(made.mold.puzzle, ["2:A1-D1,A9"])
+  expect not made.mold.pieces[1].covers(marked[1])
+}
+
+test "the lines below the grid are clear of it, of each other and of the sheet's edge" {
+  made = samples.all[each(0..samples.all.size)].made()
+  svg = draw(made.order, made.block, made.mold.puzzle)
+  var floor = 2290
+  for line in reading.after_each(reading.between(svg, "id=\"rules\"", "</svg>"), "<text x=") {
+    baseline = reading.number(reading.attribute(line, "y"))
+    size = reading.number(reading.attribute(line, "font-size"))
+    expect baseline - size >= floor
+    floor = baseline + size / 4
+  }
+
+  expect 2700 < floor <= 2870
 }

@@ -11,7 +11,7 @@ pub fn between(text: Str, open: Str, close: Str) -> Str {
 // What follows each place where `mark` appears.
 pub fn after_each(text: Str, mark: Str) -> List<Str> { copy text.split_text(mark).list()[1..] }
 
-fn number(text: Str) -> Int { text.to_int() else panic("{text} isn't a number") }
+pub fn number(text: Str) -> Int { text.to_int() else panic("{text} isn't a number") }
 
 fn square_at(x: Str, y: Str) -> Square {
   Square { x: number(x).floor_div(100), y: number(y).floor_div(100) }
