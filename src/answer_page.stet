@@ -11,7 +11,12 @@ import ./river
 import ./scatter { Bounds, Point, Scatter }
 
 // The part of the page where the pieces lie.
-const ground = Bounds { left: 130, top: 380, right: 1970, bottom: 2040 }
+const ground = Bounds { left: 130, top: 380, right: 1970, bottom: 2010 }
+
+// The key stands below the ground, at one side, with a margin for its letters and numbers.
+const key_square = 60
+const key_margin = 50
+const key_bottom = 2800
 
 // A piece as a slab of clay, with a little thickness showing.
 fn slab(piece: Squares, print: Thumbprint, turn: Int, shift: Point, edit rng: random.Rng) -> Html {
@@ -51,7 +56,7 @@ fn key(made: Made) -> Html {
   }
 
   """
-    <path d="{paint.outline(puzzle.clay, 0, 0)}" fill="#f8e9c4" fill-rule="evenodd"/>
+    {page.labels(made.block, 48)}<path d="{paint.outline(puzzle.clay, 0, 0)}" fill="#f8e9c4" fill-rule="evenodd"/>
     <path d="{paint.rulings(puzzle.clay)}" stroke="#d9bd85" stroke-width="3"/>
     {figure.buffalo(made.block, page.clay_for(made.order))}{seams}
     """
@@ -61,18 +66,26 @@ pub fn draw(made: Made) -> Text {
   var rng = page.brush(made.order)
   layout = scatter.lay_out(made.block, made.mold)
   Bounds { left, top, right, bottom } = layout.bounds
+  ground_width = ground.right - ground.left
+
+  // The river is on the side that the buffalo faces, and the key is on the other. The hoofprints
+  // have to pass the key, so the scene from their lane to the river's side has to fit in `passage`.
+  is_mirrored = made.block.is_mirrored
+  key_width = key_square * made.block.width
+  passage = ground_width - key_width - key_margin
+  lane_to_edge = unit + (if is_mirrored { right - layout.gate.x } else { layout.gate.x - left })
   size = min(
-    (ground.right - ground.left) * unit / (right - left),
+    min(ground_width * unit / (right - left), passage * unit / lane_to_edge),
     (ground.bottom - ground.top) * unit / (bottom - top),
   )
 
-  // The scene's origin on the page, which centers it on the ground.
-  x = (ground.left + ground.right - (left + right) * size / unit) / 2
+  // The scene's origin on the page, which centers it on the ground as far as the passage allows.
+  spare = ground_width - (right - left) * size / unit
+  inset = min(spare / 2, passage - lane_to_edge * size / unit)
+  x = ground.left + (if is_mirrored { spare - inset } else { inset }) - left * size / unit
   y = (ground.top + ground.bottom - (top + bottom) * size / unit) / 2
   pieces = page.placed(x, y, size, scene(made, layout, edit rng))
 
-  // The river is on the side that the buffalo faces, and the key is on the other.
-  is_mirrored = made.block.is_mirrored
   gate_x = x + layout.gate.x * size / unit
   gate = Point {
     x: if is_mirrored { page.width - gate_x } else { gate_x },
@@ -83,14 +96,13 @@ pub fn draw(made: Made) -> Text {
   water = river.water(page.clay_for(made.order), edit rng)
   facing = if is_mirrored { "translate({page.width} 0) scale(-1 1)" } else { "scale(1)" }
 
-  key_size = 46
-  key_width = key_size * made.block.width
-  key_left = if is_mirrored { ground.left } else { ground.right - key_width }
+  key_left = if is_mirrored { ground.left + key_margin } else { ground.right - key_width }
+  key_top = key_bottom - key_square * made.block.height
   body: Html = """
     <g id="scene">{pieces}</g>
     <g id="bank" transform="{facing}">{water}{hoofprints}</g>
-    <g id="key">{page.placed(key_left, 2230, key_size, key(made))}</g>
-    <text x="{key_left + key_width / 2}" y="2205" font-size="34" font-style="italic" text-anchor="middle">The seams, and each piece's turn</text>
+    <g id="key">{page.placed(key_left, key_top, key_square, key(made))}</g>
+    <text x="{key_left + key_width / 2}" y="{key_top - key_margin - 12}" font-size="34" font-style="italic" text-anchor="middle">The seams, and each piece's turn</text>
 
     """
   page.document("Down to the Mekong", made.order, body)

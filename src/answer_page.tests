@@ -1,3 +1,4 @@
+import ./grid { Square }
 import ./maker { Order }
 import ./poses { Pose }
 import ./reading { after_each, between, group, translation }
@@ -18,16 +19,29 @@ fn gap_between(a: Bounds, b: Bounds) -> Int {
   max(max(a.left - b.right, b.left - a.right), max(a.top - b.bottom, b.top - a.bottom))
 }
 
-fn expect_faithful_key(made: Made, key_svg: Str) {
+// Returns the room that the key takes up, with its letters, its numbers and its heading.
+fn expect_faithful_key(made: Made, svg: Str) -> Bounds {
+  key_svg = group(svg, "id=\"key\"")
   thumbprints = made.mold.puzzle.thumbprints
-  expect reading.texts(key_svg)
-    == List.filled_by(thumbprints.size, turn => (thumbprints[turn].square, "{turn + 1}"))
+  letters =
+    List.filled_by(made.block.width, x => (Square { x, y: -1 }, "{"ABCDEFGHIJKLMNOP"[x..x + 1]}"))
+  numbers = List.filled_by(made.block.height, y => (Square { x: -1, y }, "{y + 1}"))
+  turns = List.filled_by(thumbprints.size, turn => (thumbprints[turn].square, "{turn + 1}"))
+  expect reading.texts(key_svg) == letters + numbers + turns
   expect reading.drawn_squares(group(key_svg, "url(#clay)")) == made.mold.puzzle.buffalo
 
   (left, top) = translation(key_svg)
   size = reading.square_size(key_svg)
-  expect 100 <= left and left + size * made.block.width <= 2000
-  expect 2100 <= top and top + size * made.block.height <= 2800
+  expect size >= 60
+  expect reading.number(reading.attribute(key_svg, "font-size")) * size >= 25 * 100
+
+  heading = reading.number(reading.attribute(svg.cut_text(key_svg).1 else "", "y"))
+  expect heading + 10 <= top - size * 3 / 4
+  (right, bottom) = (left + size * made.block.width, top + size * made.block.height)
+  box = Bounds { left: left - size * 4 / 5, top: heading - 34, right, bottom }
+  expect 100 <= box.left and right <= 2000
+  expect 2100 <= top and bottom <= 2800
+  box
 }
 
 fn expect_faithful(made: Made) {
@@ -41,7 +55,7 @@ fn expect_faithful(made: Made) {
   }
 
   expect svg.contains(">No. {made.order.number} · {made.order.grade} · {made.order.pose}</text>")
-  expect_faithful_key(made, group(svg, "id=\"key\""))
+  key_box = expect_faithful_key(made, svg)
 
   expect after_each(svg, "class=\"seam\"").map(seam => "{between(seam, "d=\"", "\"")}")
     == made.mold.pieces.map(piece => paint.outline(piece, 0, 0))
@@ -60,19 +74,18 @@ fn expect_faithful(made: Made) {
     expect 100 <= square.left
       and square.right <= 2000
       and 350 <= square.top
-      and square.bottom <= 2100
+      and square.bottom <= min(key_box.top - 20, 2100)
   }
 
-  // The hoofprints keep off the hollow, the pieces and the key, and end at the water.
-  (left, top) = translation(between(svg, "id=\"key\"", "scale"))
-  key_box = Bounds { left, top: top - 60, right: left + 46 * made.block.width, bottom: page.height }
+  // The hoofprints keep off the hollow and the pieces, pass to one side of the key, and end at the
+  // water.
   radius = (squares[0].right - squares[0].left) / 3
   prints = after_each(svg, "class=\"hoofprint\"").map(print => translation(print))
   expect reading.attribute(between(svg, "id=\"bank\"", ">"), "transform")
     == (if made.block.is_mirrored { "translate(2100 0) scale(-1 1)" } else { "scale(1)" })
   for (drawn_x, y) in prints {
     x = if made.block.is_mirrored { page.width - drawn_x } else { drawn_x }
-    for box in squares + [key_box] {
+    for box in squares + [Bounds { ..key_box, top: 0, bottom: page.height }] {
       expect x + radius < box.left
         or box.right < x - radius
         or y + radius < box.top
@@ -81,6 +94,12 @@ fn expect_faithful(made: Made) {
   }
 
   expect prints.last() is some((x, y)) and 450 < x < 750 and y > 2340
+
+  // The key is on dry land, though the river's filter moves its edge by up to 2.3 mm.
+  for dot in reading.edge_dots(group(svg, "id=\"river\"")) {
+    x = if made.block.is_mirrored { page.width - dot.x } else { dot.x }
+    expect gap_between(Bounds { left: x, top: dot.y, right: x, bottom: dot.y }, key_box) >= 30
+  }
 }
 
 test "the page shows the answer, and nothing on it is drawn over a piece" {
@@ -95,4 +114,9 @@ test "so does the page of each grade and pose, and the most crowded one" {
 test "and so does the page of any number" (number: maker.Number, pose: Pose) {
   set_time_limit(120s)
   expect_faithful(maker.make(Order { number, grade: :easy, pose }))
+}
+
+test "and so does one whose hoofprints would start above the key, if it were centered" {
+  set_time_limit(120s)
+  expect_faithful(maker.make(Order { number: each(191, 755), grade: :easy, pose: :sleeping }))
 }

@@ -3,8 +3,10 @@
 import markup
 import random
 import ./figure { Clay }
+import ./grid
 import ./maker { Order }
 import ./paint { unit }
+import ./poses { Block }
 import ./puzzle { Thumbprint }
 import ./words
 
@@ -46,6 +48,21 @@ pub fn paragraph(x: Int, y: Int, lines: Str) -> Html {
   }
 
   Html.join(rows)
+}
+
+// The letters over the columns and the numbers beside the rows.
+pub fn labels(block: Block, font_size: Int) -> Html {
+  var texts = List<Html>()
+  for x in 0..block.width {
+    texts.push("<text x='{x * unit + unit / 2}' y='-16'>{grid.column_name(x)}</text>")
+  }
+
+  for y in 0..block.height {
+    baseline = y * unit + unit / 2 + font_size * 3 / 8
+    texts.push("<text x='{-4 - font_size}' y='{baseline}'>{y + 1}</text>")
+  }
+
+  "<g font-size='{font_size}' text-anchor='middle' fill='#8d7760'>{texts}</g>\n"
 }
 
 // Broken ovals, one inside another, tilted as the thumb happened to land.

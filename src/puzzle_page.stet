@@ -45,25 +45,11 @@ fn offer_of_help(order: Order) -> Text {
     """
 }
 
-// The letters over the columns and the numbers beside the rows.
-fn labels(block: Block) -> Html {
-  var texts = List<Html>()
-  for x in 0..block.width {
-    texts.push("<text x='{x * unit + unit / 2}' y='-16'>{grid.column_name(x)}</text>")
-  }
-
-  for y in 0..block.height {
-    texts.push("<text x='-26' y='{y * unit + 58}'>{y + 1}</text>")
-  }
-
-  "<g font-size='22' text-anchor='middle' fill='#8d7760'>{texts}</g>\n"
-}
-
 fn board(order: Order, block: Block, puzzle: Puzzle, edit rng: random.Rng) -> Html {
   var prints = List<Html>()
   for turn, print in puzzle.thumbprints { prints.push(page.thumbprint(print, turn, edit rng)) }
   """
-    {labels(block)}{paint.washes(puzzle.clay, edit rng)}
+    {page.labels(block, 22)}{paint.washes(puzzle.clay, edit rng)}
     <path d="{paint.rulings(puzzle.clay)}" stroke="#c4a05e" stroke-width="1.5"/>
     <path d="{paint.outline(puzzle.clay, 0, 8)}" fill="none" stroke="#6b4a33" stroke-width="4"/>
     {figure.buffalo(block, page.clay_for(order))}{prints}

@@ -80,7 +80,7 @@ pub fn texts(svg: Str) -> List<(Square, Text)> {
   })
 }
 
-data Dot { x: Int, y: Int }
+pub data Dot { x: Int, y: Int }
 
 // The dot that's so many tenths of the way along a Bézier curve, or a line.
 fn along(controls: [Dot], tenths: Int) -> Dot {
@@ -114,6 +114,11 @@ fn dots_of(path: Str) -> List<Dot> {
   }
 
   dots
+}
+
+// Dots along the edges of all the paths in a drawing.
+pub fn edge_dots(svg: Str) -> List<Dot> {
+  after_each(svg, "<path").flat_map(path => dots_of(between(path, " d=\"", "\"")))
 }
 
 // Where a dot ends up, inside the groups with these tags.

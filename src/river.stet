@@ -1,5 +1,6 @@
 // The foot of the answer page, in the page's own measure: the river, the buffalo in it, and the
 // hoofprints that lead there. It's drawn for a buffalo that faces left, and the page may mirror it.
+// The bank drops away early, to leave dry land for the widest key.
 import markup
 import random
 import ./figure { Clay }
@@ -33,18 +34,18 @@ fn bather(clay: Clay) -> Html {
 pub fn water(clay: Clay, edit rng: random.Rng) -> Html {
   var ripples = ""
   for _ in 0..16 {
-    x = rng.between(120, 1000)
+    x = rng.between(120, 840)
     ripples += "M{x} {rng.between(2420 + x / 4, 2820)}q25 10 50 0t50 0"
   }
 
   """
     <g id="river" filter="url(#wet)">
-    <path d="M90 2360C330 2350 520 2420 740 2490C960 2560 1080 2700 1300 2790C1500 2850 1800 2830 2010 2850V2885H90Z" fill="#6aa9cf" opacity="0.6"/>
-    <path d="M90 2480C330 2470 560 2540 760 2620C920 2690 1040 2800 1260 2875H90Z" fill="#3f86b8" opacity="0.45"/>
+    <path d="M90 2360C330 2350 520 2420 740 2490C900 2540 950 2640 980 2730C1010 2820 1060 2846 1200 2850C1500 2858 1800 2844 2010 2854V2885H90Z" fill="#6aa9cf" opacity="0.6"/>
+    <path d="M90 2480C330 2470 560 2540 760 2620C900 2680 900 2820 1100 2875H90Z" fill="#3f86b8" opacity="0.45"/>
     <path d="M90 2690C300 2670 600 2740 860 2870H90Z" fill="#2f6ea6" opacity="0.3"/>
     </g>
     <path d="{ripples}" fill="none" stroke="#fff" stroke-width="4" stroke-linecap="round" opacity="0.6"/>
-    {reeds(170, 2370, edit rng)}{reeds(280, 2385, edit rng)}{reeds(900, 2570, edit rng)}{bather(clay)}
+    {reeds(170, 2370, edit rng)}{reeds(280, 2385, edit rng)}{reeds(880, 2570, edit rng)}{bather(clay)}
     """
 }
 
