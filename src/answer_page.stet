@@ -2,11 +2,10 @@
 import markup
 import random
 import ./figure
-import ./grid { Squares }
 import ./maker { Made }
 import ./page
 import ./paint { unit }
-import ./puzzle { Thumbprint }
+import ./puzzle { Mold }
 import ./river
 import ./scatter { Bounds, Point, Scatter }
 
@@ -19,7 +18,8 @@ const key_margin = 50
 const key_bottom = 2800
 
 // A piece as a slab of clay, with a little thickness showing.
-fn slab(piece: Squares, print: Thumbprint, turn: Int, shift: Point, edit rng: random.Rng) -> Html {
+fn slab(mold: Mold, turn: Int, shift: Point, size: Int, edit rng: random.Rng) -> Html {
+  (piece, print) = (mold.pieces[turn], mold.puzzle.thumbprints[turn])
   edge = paint.outline(piece, 0, 12)
   """
     <g class="piece" transform="translate({shift.x} {shift.y})">
@@ -27,18 +27,15 @@ fn slab(piece: Squares, print: Thumbprint, turn: Int, shift: Point, edit rng: ra
     <path d="{edge}" fill="#fcf2da" fill-rule="evenodd"/>
     {paint.washes(piece, edit rng)}
     <path d="{edge}" fill="none" stroke="#6b4a33" stroke-width="4"/>
-    {page.thumbprint(print, turn, edit rng)}</g>
+    {page.small_thumbprint(print, turn, piece, size, edit rng)}</g>
 
     """
 }
 
-fn scene(made: Made, scatter: Scatter, edit rng: random.Rng) -> Html {
+// `size` is how wide a square will be on the page.
+fn scene(made: Made, scatter: Scatter, size: Int, edit rng: random.Rng) -> Html {
   var parts: List<Html> = [figure.hollow(made.block)]
-  for turn, piece in made.mold.pieces {
-    print = made.mold.puzzle.thumbprints[turn]
-    parts.push(slab(piece, print, turn, scatter.shifts[turn], edit rng))
-  }
-
+  for turn, shift in scatter.shifts { parts.push(slab(made.mold, turn, shift, size, edit rng)) }
   Html.join(parts)
 }
 
@@ -84,7 +81,7 @@ pub fn draw(made: Made) -> Text {
   inset = min(spare / 2, passage - lane_to_edge * size / unit)
   x = ground.left + (if is_mirrored { spare - inset } else { inset }) - left * size / unit
   y = (ground.top + ground.bottom - (top + bottom) * size / unit) / 2
-  pieces = page.placed(x, y, size, scene(made, layout, edit rng))
+  pieces = page.placed(x, y, size, scene(made, layout, size, edit rng))
 
   gate_x = x + layout.gate.x * size / unit
   gate = Point {

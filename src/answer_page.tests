@@ -1,4 +1,4 @@
-import ./grid { Square }
+import ./grid { Square, Squares }
 import ./maker { Order }
 import ./poses { Pose }
 import ./reading { after_each, between, group, translation }
@@ -44,6 +44,23 @@ fn expect_faithful_key(made: Made, svg: Str) -> Bounds {
   box
 }
 
+// The turn is in type of at least 2.5 mm, inside one of the piece's squares that has no thumbprint.
+fn expect_legible_turn(piece_svg: Str, square_size: Int) {
+  (print_x, print_y) = translation(group(piece_svg, "class=\"thumbprint\""))
+  tag = between(piece_svg, "class=\"turn\"", "</text>")
+  [x, y, font_size, length] = ["x", "y", "font-size", "textLength"].map(
+    name => reading.number(reading.attribute(tag, name))
+  ) else panic("there aren't four numbers")
+  expect font_size * square_size >= 25 * 100
+
+  (middle, baseline) = (print_x + x, print_y + y)
+  square = Square { x: middle / 100, y: baseline / 100 }
+  expect reading.washed_squares(piece_svg).has(square)
+  expect square != Square { x: print_x / 100, y: print_y / 100 }
+  expect length / 2 + 5 <= middle % 100 <= 95 - length / 2
+  expect font_size + 5 <= baseline % 100 <= 95
+}
+
 fn expect_faithful(made: Made) {
   svg = draw(made)
   scene = between(svg, "id=\"scene\"", "id=\"bank\"")
@@ -52,6 +69,7 @@ fn expect_faithful(made: Made) {
   for turn, piece in pieces {
     expect reading.thumbprints(piece) == [(turn + 1, made.mold.puzzle.thumbprints[turn])]
     expect reading.attribute(piece, "d") == paint.outline(made.mold.pieces[turn], 0, 12)
+    expect_legible_turn(piece, reading.square_size(scene))
   }
 
   expect svg.contains(">No. {made.order.number} · {made.order.grade} · {made.order.pose}</text>")

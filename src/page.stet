@@ -3,7 +3,7 @@
 import markup
 import random
 import ./figure { Clay }
-import ./grid
+import ./grid { Direction, Squares }
 import ./maker { Order }
 import ./paint { unit }
 import ./poses { Block }
@@ -12,6 +12,9 @@ import ./words
 
 pub const width = 2100
 pub const height = 2970
+
+// A little over the 2.5 mm that a scattered piece's turn has to be.
+const smallest_turn_type = 26
 
 // A whole SVG file.
 pub fn document(title: Str, order: Order, body: Html) -> Text {
@@ -80,8 +83,8 @@ fn ridges(edit rng: random.Rng) -> Html {
     """
 }
 
-// The print in its square, with the piece's size, its turn and an arrow.
-pub fn thumbprint(print: Thumbprint, turn: Int, edit rng: random.Rng) -> Html {
+// The print in its square, with an arrow. The lettering is placed from the square's middle.
+fn stamp(print: Thumbprint, lettering: Html, edit rng: random.Rng) -> Html {
   (x, y) = (print.square.x * unit + unit / 2, print.square.y * unit + unit / 2)
   angle = match print.direction {
     :up => 0
@@ -94,9 +97,38 @@ pub fn thumbprint(print: Thumbprint, turn: Int, edit rng: random.Rng) -> Html {
     <g class="thumbprint" transform="translate({x} {y})" text-anchor="middle" font-family="Helvetica, Arial, 'Liberation Sans', sans-serif" font-weight="bold">
     {ridges(edit rng)}
     <path class="arrow" transform="rotate({angle})" d="M0 -48L13 -29L0 -33L-13 -29Z" fill="#1f3f66"/>
-    <text class="size" y="5" font-size="38">{print.size}</text>
-    <text class="turn" y="25" font-size="20" fill="#1f3f66">{turn + 1}{words.turn_suffix(turn)}</text>
+    {lettering}
     </g>
 
     """
+}
+
+// A print with the piece's size and its turn.
+pub fn thumbprint(print: Thumbprint, turn: Int, edit rng: random.Rng) -> Html {
+  lettering: Html = """
+    <text class="size" y="5" font-size="38">{print.size}</text>
+    <text class="turn" y="25" font-size="20" fill="#1f3f66">{turn + 1}{words.turn_suffix(turn)}</text>
+    """
+  stamp(print, lettering, edit rng)
+}
+
+// The same for a piece whose squares are only `square_size` wide on the page. There the turn gets
+// a square of its own, beside the print, and is set narrow if it has to be, but never small.
+pub fn small_thumbprint(
+  print: Thumbprint,
+  turn: Int,
+  piece: Squares,
+  square_size: Int,
+  edit rng: random.Rng,
+) -> Html {
+  side = [Direction.down, :right, :left, :up].first_where(it => piece.has(print.square.next(it)))
+    else panic("the piece has only one square")
+  label = "{turn + 1}{words.turn_suffix(turn)}"
+  font_size = max(40, (smallest_turn_type * unit).ceil_div(square_size))
+  length = min(label.size * font_size * 52 / 100, 84)
+  lettering: Html = """
+    <text class="size" y="14" font-size="38">{print.size}</text>
+    <text class="turn" x="{side.dx * unit}" y="{side.dy * unit + font_size * 3 / 8}" font-size="{font_size}" textLength="{length}" lengthAdjust="spacingAndGlyphs" fill="#1f3f66">{label}</text>
+    """
+  stamp(print, lettering, edit rng)
 }
