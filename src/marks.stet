@@ -18,11 +18,34 @@ fn square_named(name: Str) -> Square {
   Square { x: letter - 'a', y: row - 1 }
 }
 
+spec fn is_between(square: Square, a: Square, b: Square) -> Bool {
+  (a.x <= square.x <= b.x or b.x <= square.x <= a.x)
+    and (a.y <= square.y <= b.y or b.y <= square.y <= a.y)
+}
+
 // The rectangle with these opposite corners, or none unless it's all clay.
 fn rectangle(clay: Squares, a: Square, b: Square) -> Squares? {
+  claim (result is not none) == every square: Square {
+    if is_between(square, a, b) { clay.has(square) }
+  }
+
+  claim if result is some(squares) {
+    every square: Square { squares.has(square) == is_between(square, a, b) }
+  }
+
+  if not clay.has(a) or not clay.has(b) { return none }
   var squares = Squares()
-  for y in min(a.y, b.y)..=max(a.y, b.y) {
-    for x in min(a.x, b.x)..=max(a.x, b.x) {
+  for y in min(a.y, b.y)..max(a.y, b.y) + 1 {
+    invariant every done: Square { squares.has(done) == (is_between(done, a, b) and done.y < y) }
+    invariant grid.is_subset(squares, clay)
+
+    for x in min(a.x, b.x)..max(a.x, b.x) + 1 {
+      invariant grid.is_subset(squares, clay)
+      invariant every done: Square {
+        squares.has(done)
+          == (is_between(done, a, b) and (done.y < y or (done.y == y and done.x < x)))
+      }
+
       if not clay.has(Square { x, y }) { return none }
       squares.add(Square { x, y })
     }

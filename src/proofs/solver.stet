@@ -31,7 +31,7 @@ proof fn spreading_gains_a_square(
   }
 }
 
-proof fn pieces_share_clay(mold: Mold) {
+pub proof fn pieces_share_clay(mold: Mold) {
   claim every turn, piece in mold.pieces {
     every other in 0..mold.pieces.size {
       if turn != other {
