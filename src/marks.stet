@@ -36,11 +36,9 @@ fn rectangle(clay: Squares, a: Square, b: Square) -> Squares? {
   if not clay.has(a) or not clay.has(b) { return none }
   var squares = Squares()
   for y in min(a.y, b.y)..max(a.y, b.y) + 1 {
-    invariant every done: Square { squares.has(done) == (is_between(done, a, b) and done.y < y) }
     invariant grid.is_subset(squares, clay)
 
     for x in min(a.x, b.x)..max(a.x, b.x) + 1 {
-      invariant grid.is_subset(squares, clay)
       invariant every done: Square {
         squares.has(done)
           == (is_between(done, a, b) and (done.y < y or (done.y == y and done.x < x)))
