@@ -39,7 +39,7 @@ None.
 - Each puzzle page gives its own `hint` command, and a sample mark. That mark is the same on every page
   and is right for no puzzle, so it gives nothing away.
 - `hint` quotes the first mark that it can't accept, and exits with 2. A mark has no spaces, and its
-  numbers are plain digits, which may have leading zeros.
+  numbers are plain digits, which may have leading zeros. One like `-A1` is reported as an unknown option.
 - A hint reasons in the order of `explain`, and stops at the first step that gives a piece a square. An
   earlier step is printed whole, even if only one of its squares matters. "A few shapes" is four or fewer
   at that point in the hint, so a step that's needed to get down to four is printed.

@@ -14,11 +14,18 @@ lead down to the Mekong.
     tmp/main make tmp/pages --number 22 --count 4 --grade hard
     tmp/main make tmp/pages --grade medium --pose sleeping
     tmp/main explain 22 --grade hard                 # the reasoning, step by step
+    tmp/main hint 14 14:F4 1:C2-D2 8:F8,G8-H9        # check these marks, and give one hint
 
 `make` saves files such as `buffalo-22-hard-resting.svg` and `buffalo-22-hard-resting-answer.svg`. Print
 them from a browser. A puzzle takes from a tenth of a second to a few seconds to make. The poses are
 standing, walking, resting and sleeping. A number, a grade and a pose always give the same puzzle, and
 all three are on its pages.
+
+`hint` takes a number, a grade and a pose as `explain` does. Each puzzle page has its own command, which
+calls the program `buffalo`. A mark says what you've pencilled: `8:F8,G8-H9` gives the 8th piece F8, and
+the rectangle with corners G8 and H9. Thumbprints count as marked. If any mark is wrong, `hint` lists
+just the mistakes. Otherwise it counts the squares to go, and gives the next step that wins a piece a
+square, after only the steps that this needs. With `--nudge` it names the piece to look at, and no square.
 
 | Grade | The hardest reasoning that it needs |
 |-|-|
@@ -35,11 +42,18 @@ all three are on its pages.
 - The check of an answer accepts exactly those that keep the rules (src/puzzle.stet): no piece strikes
   the buffalo or a waiting piece, however far it's pulled; every square of clay is in exactly one piece;
   and each piece is joined up, holds its thumbprint and has that size.
+- **A right mark is never called wrong, and a wrong one is never let through** (src/hint.stet). The
+  mistakes are exactly the squares marked for a piece that doesn't have them, and a puzzle is called
+  finished just when all its clay is marked rightly. A mark's rectangle has exactly the squares between
+  its corners, and is refused just if one isn't clay (src/marks.stet). Reading the rest of a mark is only
+  tested.
+- **Every step of a hint is true,** and no harder than the grade, and the last gives a piece at least one
+  square, and only unmarked ones. That there always is a hint is only tested.
 - The sets that all this rests on hold, count, combine, slide and flood the right squares
   (src/grid.stet).
 
 The proofs are about the puzzle in memory, and about calls that return. Turning a pose into squares,
-drawing the pages, wording the reasoning and reading the command line are only tested.
+drawing the pages, wording the reasoning and the hints, and reading the command line are only tested.
 
 **Checked on every puzzle** before it can be drawn or explained. The program stops if one fails.
 - Its answer keeps the rules, and reasoning no harder than its grade finds every seam.
@@ -51,18 +65,27 @@ drawing the pages, wording the reasoning and reading the command line are only t
 It's proved that no puzzle gets around these. The proofs take the solver's word for which reason a step
 used, and for each reason's grade, and they take the pose's word for which squares are under the belly.
 
+**Checked on every hint:** each step follows from the marks and the steps before it, and dropping any
+earlier step would spoil that. The check uses the solver's own code for each reason.
+
 **Only tested,** mostly on the 14 puzzles in src/samples.tests, which are No. 1 of each grade and pose
 and two rare ones:
 - That a number, a grade and a pose still give the same pieces, thumbprints and arrows.
 - That the search for a puzzle ends, and that nothing panics.
 - That no step is a guess: a model of a person with a pencil (src/pencil.tests) gets each sentence of
   `explain` from the ones before it, by the reason that it gives. It also follows 1,000 small molds.
+- That following hints finishes the puzzle, from a blank page or from scattered right marks, and that
+  the count of squares to go is right.
+- That the same model can follow each hint as it's printed, can't without any one of its earlier steps,
+  and lists the same shapes and verdicts.
 - That a harder reason is only used when the simpler ones are stuck, and that a medium or hard page names
   all the reasoning of its own grade.
 - That a horn hooks over a square that can only go sideways.
 - That the pages show the puzzle and its answer: the clay, the thumbprints, the letters and numbers
-  around the grid, the key's seams and turns, and the squares that the buffalo and its hollow cover.
-- That no piece overlaps another, the hollow or the hoofprints.
+  around the grid and the key, the key's seams and turns, and the squares that the buffalo and its hollow
+  cover. A puzzle page has its own `hint` command, and a sample mark that isn't right.
+- That no piece overlaps another, the hollow or the hoofprints, and that the key is clear of all those
+  and the river. Its squares are at least 6 mm wide, and a scattered piece's turn has 2.5 mm type or more.
 - That following the sentences of `explain` pencils in the whole answer, and that its table agrees.
 - That gray pencil has a contrast of at least 4.5 to 1 on the darkest wash.
 
