@@ -1,5 +1,5 @@
 // Checks a solver's marks against the answer, and reasons from them to one more square.
-import ./grid { Square, Squares, is_subset }
+import ./grid { Square, Squares }
 import ./maker { Made }
 import ./puzzle { Mold, Puzzle }
 import ./solver { Grade, Shape, Sheet, Step, are_right }
