@@ -14,7 +14,7 @@ lead down to the Mekong.
     tmp/main make tmp/pages --number 22 --count 4 --grade hard
     tmp/main make tmp/pages --grade medium --pose sleeping
     tmp/main explain 22 --grade hard                 # the reasoning, step by step
-    tmp/main hint 14 14:F4 1:C2-D2 8:F8,G8-H9        # check these marks, and give one hint
+    tmp/main hint 14 14:F4 1:C2-D2 2:A9,A10-C10      # check these marks, and give one hint
 
 `make` saves files such as `buffalo-22-hard-resting.svg` and `buffalo-22-hard-resting-answer.svg`. Print
 them from a browser. A puzzle takes from a tenth of a second to a few seconds to make. The poses are
@@ -22,8 +22,8 @@ standing, walking, resting and sleeping. A number, a grade and a pose always giv
 all three are on its pages.
 
 `hint` takes a number, a grade and a pose as `explain` does. Each puzzle page has its own command, which
-calls the program `buffalo`. A mark says what you've pencilled: `8:F8,G8-H9` gives the 8th piece F8, and
-the rectangle with corners G8 and H9. Thumbprints count as marked. If any mark is wrong, `hint` lists
+calls the program `buffalo`. A mark says what you've pencilled: `2:A9,A10-C10` gives the 2nd piece A9, and
+the rectangle with corners A10 and C10. Thumbprints count as marked. If any mark is wrong, `hint` lists
 just the mistakes. Otherwise it counts the squares to go, and gives the next step that wins a piece a
 square, after only the steps that this needs. With `--nudge` it names the piece to look at, and no square.
 
