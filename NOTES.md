@@ -18,6 +18,7 @@ None.
 9. From any right, unfinished marks, a hint gives me a new, true square, by reasoning no harder than the
    grade. So following hints always finishes the puzzle.
 10. A hint has no step that I must take on trust, and none that I don't need.
+11. I can always tell which squares are clay and which are buffalo.
 
 ## Other rules
 - A square is all buffalo or all clay. The bare paper around the drawing counts as buffalo. The drawing
@@ -30,8 +31,12 @@ None.
   A medium or hard one uses its own kind of reasoning at least three times.
 - "The clay under the belly waits" means that each piece with a square right under the belly has an
   earlier piece in its path. The clay below that row may be the first to leave.
-- Unless a pose is chosen, consecutive numbers go through the four poses. The number also picks the
-  buffalo's color. A number that the program picks is below a million.
+- Unless a pose is chosen, consecutive numbers go through standing, walking, resting and sleeping. Curled
+  comes only when it's asked for by name. The number also picks the buffalo's color. A number that the
+  program picks is below a million.
+- The curled buffalo is at least 8 squares wide and 7 tall. Its back is one round curve, its head is turned
+  in with the eyes shut, its legs are folded, and its tail wraps toward its muzzle. Its outline alone tells
+  it from the sleeping one. Its puzzles take about as long to make as the others of their grade.
 - On the answer page each piece has moved the way of its arrow, but may also be nudged aside to make room,
   even to where its arrow points at the hollow.
 - The answer page's key has the puzzle's letters and numbers, and squares at least 6 mm wide. Each
