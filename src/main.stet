@@ -65,9 +65,9 @@ Hint is cli.Cli {
   number as "NUMBER", marks as "MARK", grade as "-g --grade", pose as "-p --pose"
 }
 
-// Unless a pose is chosen, the numbers go through all the poses in turn.
+// Unless a pose is chosen, the numbers go through the rotation.
 fn order_for(number: Number, grade: Grade, pose: Pose?) -> Order {
-  Order { number, grade, pose: pose else Pose.all[number % Pose.all.size] }
+  Order { number, grade, pose: pose else poses.rotation[number % poses.rotation.size] }
 }
 
 fn save_page(folder: Path, name: Str, svg: Str) {

@@ -4,6 +4,11 @@ import ./samples
 
 fn with_tool(scene: fn()) { scenarios.run(main, autostart: false, scene) }
 
+test "unless a pose is chosen, the numbers go through four of them" (number: Number, grade: Grade) {
+  expect order_for(number, grade, none).pose.name
+    == ["standing", "walking", "resting", "sleeping"][number % 4]
+}
+
 test "explain gives the reasoning and then the answer" with scenarios {
   with_tool(() => {
     result = run_command("explain 3")

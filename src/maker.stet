@@ -181,11 +181,20 @@ fn refine(order: Order, block: Block, start: Mold, edit rng: random.Rng) -> Made
   none
 }
 
+// Each grade and pose has its own stream of random numbers, which printed puzzles depend on. Those
+// of the rotation come first, so that adding a pose moves none of them.
+fn stream_for(grade: Grade, pose: Pose) -> Int {
+  if poses.rotation.has(pose) {
+    Int(grade) * poses.rotation.size + Int(pose)
+  } else {
+    Int(pose) * Grade.all.size + Int(grade)
+  }
+}
+
 pub fn make(order: Order) -> Made {
   claim result.order == order
 
-  kind = Int(order.grade) * Pose.all.size + Int(order.pose)
-  var rng = random.stream(order.number, kind)
+  var rng = random.stream(order.number, stream_for(order.grade, order.pose))
   recipe = recipe_for(order.grade)
   block = Block.around(order.pose, recipe.margin, edit rng)
   loop {

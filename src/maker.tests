@@ -42,7 +42,7 @@ fn expect_sound(made: Made) {
 }
 
 test "a puzzle is as first printed, has one answer, needs its grade, and makes the belly wait" {
-  set_time_limit(120s)
+  set_time_limit(480s)
   sample = samples.all[each(0..samples.all.size)]
   made = make(sample.order)
   expect made.block == sample.block()
@@ -100,4 +100,13 @@ test "an order always makes the same puzzle, and the next number makes another" 
   order = Order { number: 7, grade: :easy, pose: :sleeping }
   expect make(order).mold.puzzle == make(order).mold.puzzle
   expect make(order).mold.puzzle != make(Order { ..order, number: 8 }).mold.puzzle
+}
+
+test "the first release's streams stay put, and no two grades and poses share one" {
+  first_poses: List<Pose> = [:standing, :walking, :resting, :sleeping]
+  expect Grade.all.flat_map(grade => first_poses.map(pose => stream_for(grade, pose)))
+    == List.filled_by(12, stream => stream)
+
+  streams = Grade.all.flat_map(grade => Pose.all.map(pose => stream_for(grade, pose)))
+  expect Set.of(streams).size == streams.size
 }

@@ -4,6 +4,10 @@ import ./grid { Square, Squares }
 
 pub type Pose = standing | walking | resting | sleeping
 
+// The poses that the numbers go through, unless one is chosen. Printed puzzles depend on this list,
+// so a new pose stays out of it.
+pub const rotation: List<Pose> = [:standing, :walking, :resting, :sleeping]
+
 // # is the buffalo, h is the square that its horn hooks over, and b is the clay under its belly.
 // Each picture has at least two rows below the belly, so that there's room for a piece to wait.
 fn Pose.picture(self) -> Str {
