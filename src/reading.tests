@@ -13,6 +13,8 @@ pub fn after_each(text: Str, mark: Str) -> List<Str> { copy text.split_text(mark
 
 pub fn number(text: Str) -> Int { text.to_int() else panic("{text} isn't a number") }
 
+fn rounded(amount: F64) -> Int { amount.round().to_int() else panic("{amount} is too large") }
+
 fn square_at(x: Str, y: Str) -> Square {
   Square { x: number(x).floor_div(100), y: number(y).floor_div(100) }
 }
@@ -26,7 +28,7 @@ pub fn translation(svg: Str) -> (Int, Int) {
 // How wide the first `scale` makes a square.
 pub fn square_size(svg: Str) -> Int {
   scale = between(svg, "scale(", ")").to_float() else panic("there's no scale")
-  (scale * 100.0).round().to_int() else panic("the scale is too large")
+  rounded(scale * 100.0)
 }
 
 pub fn washed_squares(svg: Str) -> Squares {
@@ -121,47 +123,88 @@ pub fn edge_dots(svg: Str) -> List<Dot> {
   after_each(svg, "<path").flat_map(path => dots_of(between(path, " d=\"", "\"")))
 }
 
+// Where a dot ends up after a tag's `rotate`, which has to give the point that it turns about.
+fn turned(dot: Dot, tag: Str) -> Dot {
+  if not tag.contains("rotate(") { return dot }
+  [degrees, x, y] = between(tag, "rotate(", ")").words().map(word => number(word))
+    else panic("there aren't three numbers")
+  (angle, dx, dy) = (F64(degrees).to_radians(), F64(dot.x - x), F64(dot.y - y))
+  Dot {
+    x: x + rounded(dx * angle.cos() - dy * angle.sin()),
+    y: y + rounded(dx * angle.sin() + dy * angle.cos()),
+  }
+}
+
 // Where a dot ends up, inside the groups with these tags.
 fn moved(dot: Dot, groups: [Str]) -> Dot {
   tag = groups.last() else return dot
   (dx, dy) = translation(tag)
-  x = if tag.contains(") scale(-1 1)") { -dot.x } else { dot.x }
-  moved(Dot { x: x + dx, y: dot.y + dy }, groups[..groups.size - 1])
+  Dot { x, y } = turned(dot, tag)
+  across = if tag.contains(") scale(-1 1)") { -x } else { x }
+  moved(Dot { x: across + dx, y: y + dy }, groups[..groups.size - 1])
 }
 
-// The squares whose middle half is at least partly inside the ring.
-fn filled_squares(ring: [Dot]) -> Squares {
-  probes = List.filled_by(grid.side * 6, at => at / 6 * 100 + 25 + at % 6 * 10)
-  var squares = Squares()
-  for y in probes {
-    var crossings = List<Int>()
-    for at, from in ring {
-      to = ring[(at + 1) % ring.size]
-      if (from.y <= y) == (to.y <= y) { continue }
-      crossings.push(from.x + (to.x - from.x) * (y - from.y) / (to.y - from.y))
-    }
-
-    if crossings.is_empty() { continue }
-    for x in probes {
-      if crossings.count(it => it <= x) % 2 == 1 { squares.add(Square { x: x / 100, y: y / 100 }) }
-    }
-  }
-
-  squares
-}
-
-// The squares that a drawing is on. It's drawn freehand, so clipping a square's edge doesn't count.
-pub fn drawn_squares(svg: Str) -> Squares {
-  var groups = List<Str>(), squares = Squares()
+// A ring of dots around each shape in a drawing.
+fn rings_of(svg: Str) -> List<List<Dot>> {
+  var groups = List<Str>(), rings = List<List<Dot>>()
   for tag in svg.split('<') {
     if tag.starts_with("g ") { groups.push(tag) }
     if tag.starts_with("/g>") { _ = groups.pop() }
     if not tag.starts_with("path ") { continue }
     moves = groups.filter(it => it.contains("translate("))
     for shape in after_each(between(tag, " d=\"", "\""), "M") {
-      squares = squares.plus(filled_squares(dots_of("M{shape}").map(dot => moved(dot, moves))))
+      rings.push(dots_of("M{shape}").map(dot => moved(dot, moves)))
     }
   }
 
-  squares
+  rings
+}
+
+// The dots that a drawing covers, of those whose x and y are both among the probes.
+fn covered_dots(svg: Str, probes: [Int]) -> Set<Dot> {
+  var dots = Set<Dot>()
+  for ring in rings_of(svg) {
+    for y in probes {
+      var crossings = List<Int>()
+      for at, from in ring {
+        to = ring[(at + 1) % ring.size]
+        if (from.y <= y) == (to.y <= y) { continue }
+        crossings.push(from.x + (to.x - from.x) * (y - from.y) / (to.y - from.y))
+      }
+
+      if crossings.is_empty() { continue }
+      for x in probes {
+        if crossings.count(it => it <= x) % 2 == 1 { dots.add(Dot { x, y }) }
+      }
+    }
+  }
+
+  dots
+}
+
+fn Dot.square(self) -> Square { Square { x: @x / 100, y: @y / 100 } }
+
+// The squares whose middle half a drawing is on. It's drawn freehand, so clipping a square's edge
+// doesn't count.
+pub fn drawn_squares(svg: Str) -> Squares {
+  probes = List.filled_by(grid.side * 6, at => at / 6 * 100 + 25 + at % 6 * 10)
+  Squares.of(covered_dots(svg, probes).map(dot => dot.square()))
+}
+
+// How many hundredths of each square a drawing covers. The squares that it misses are left out.
+pub fn cover(svg: Str) -> Map<Square, Int> {
+  var hundredths = Map<Square, Int>()
+  for dot in covered_dots(svg, List.filled_by(grid.side * 10, at => at * 10 + 5)) {
+    hundredths.increment(dot.square())
+  }
+
+  hundredths
+}
+
+test "a shape is read where it ends up, once it's been turned and moved" {
+  svg = `<g transform="translate(200 0) rotate(-90 50 150)"><path d="M0 100H130V200H0Z"/></g>`
+  (whole, clipped) = (Square { x: 2, y: 1 }, Square { x: 2, y: 0 })
+  expect cover(svg) == Map.of_pairs([(whole, 100), (clipped, 30)])
+  expect drawn_squares(svg) == Squares.of([whole, clipped])
+  expect drawn_squares(svg.replace("H130", "H120")) == Squares.of([whole])
 }
