@@ -18,8 +18,9 @@ lead down to the Mekong.
 
 `make` saves files such as `buffalo-22-hard-resting.svg` and `buffalo-22-hard-resting-answer.svg`. Print
 them from a browser. A puzzle takes from a tenth of a second to a few seconds to make. The poses are
-standing, walking, resting and sleeping. A number, a grade and a pose always give the same puzzle, and
-all three are on its pages.
+standing, walking, resting, sleeping and curled. The numbers go through the first four, and curled comes
+only with `--pose curled`. A number, a grade and a pose always give the same puzzle, and all three are on
+its pages.
 
 `hint` takes a number, a grade and a pose as `explain` does. Each puzzle page has its own command, which
 calls the program `buffalo`. A mark says what you've pencilled: `2:A9,A10-C10` gives the 2nd piece A9, and

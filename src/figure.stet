@@ -8,6 +8,7 @@ const standing: Html = embed "../art/standing.svg"
 const walking: Html = embed "../art/walking.svg"
 const resting: Html = embed "../art/resting.svg"
 const sleeping: Html = embed "../art/sleeping.svg"
+const curled: Html = embed "../art/curled.svg"
 const face: Html = embed "../art/face.svg"
 const open_eyes: Html = embed "../art/open_eyes.svg"
 const shut_eyes: Html = embed "../art/shut_eyes.svg"
@@ -25,6 +26,7 @@ fn drawing(pose: Pose) -> Html {
     :walking => walking
     :resting => "{resting}{face}{open_eyes}"
     :sleeping => "{sleeping}<g transform='translate(0 {unit})'>{face}{shut_eyes}</g>"
+    :curled => "{curled}<g transform='translate(34 159) rotate(-70 250 250)'>{face}{shut_eyes}</g>"
   }
 }
 

@@ -154,3 +154,40 @@ test "a hint has just the steps that its last one needs" with scenarios {
       """,
   )
 }
+
+test "a curled puzzle's pages are named and headed like the others" with scenarios {
+  set_time_limit(120s)
+  with_tool(() => {
+    expect run_command("make pages --number 5 --pose curled")
+      == CommandResult { stdout: "buffalo-5-easy-curled.svg\nbuffalo-5-easy-curled-answer.svg\n" }
+    expect read_file("pages/buffalo-5-easy-curled.svg") is some(puzzle)
+      and puzzle.contains(">No. 5 · easy · curled<")
+      and puzzle.contains("buffalo hint 5 --grade easy --pose curled<")
+    expect read_file("pages/buffalo-5-easy-curled-answer.svg") is some(answer)
+      and answer.contains(">No. 5 · easy · curled<")
+    expect run_command("explain 5 -p curled").stdout
+      .starts_with("Let the Buffalo Go · No. 5 · easy · curled\n")
+  })
+}
+
+test "hint checks the marks on a curled puzzle" with scenarios {
+  set_time_limit(120s)
+  with_tool(() => {
+    expect run_command("hint 5 --pose curled --nudge 3:a1-a9 1:A1-I1")
+      == CommandResult { stdout: "Look again at the 1st piece.\nLook again at the 3rd piece.\n" }
+    expect run_command("hint 5 -p curled 1:A1-J9") == CommandResult {
+      exit_code: 2,
+      stderr: "buffalo: the mark \"1:A1-J9\" includes a square that isn't clay\n",
+    }
+  })
+}
+
+test "the help and the complaint about an unknown pose list all five" with scenarios {
+  names = "standing, walking, resting, sleeping, curled"
+  command = each("make", "explain", "hint")
+  with_tool(() => {
+    expect run_command("{command} --help").stdout.contains(names)
+    result = run_command("{command} 5 --pose coiled")
+    expect result.exit_code == 2 and result.stdout == "" and result.stderr.contains(names)
+  })
+}

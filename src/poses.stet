@@ -2,7 +2,7 @@
 import random
 import ./grid { Square, Squares }
 
-pub type Pose = standing | walking | resting | sleeping
+pub type Pose = standing | walking | resting | sleeping | curled
 
 // The poses that the numbers go through, unless one is chosen. Printed puzzles depend on this list,
 // so a new pose stays out of it.
@@ -50,6 +50,16 @@ fn Pose.picture(self) -> Str {
       .###bb###
       ........#
       .......##
+      """
+    :curled => """
+      ....####..
+      .########.
+      .h########
+      .#########
+      .#########
+      ##########
+      ..##bb###.
+      ..........
       """
   }
 }

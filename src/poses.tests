@@ -40,3 +40,9 @@ test "clay surrounds the buffalo" (pose: Pose, seed: Int) {
     .list()
     .all(square => 0 < square.x < block.width - 1 and 0 < square.y < block.height - 1)
 }
+
+test "the curled buffalo is at least 8 squares wide and 7 tall" {
+  squares = block_for(:curled, each(false, true)).buffalo().list()
+  expect Set.of(squares.map(square => square.x)).size >= 8
+  expect Set.of(squares.map(square => square.y)).size >= 7
+}
