@@ -69,9 +69,10 @@ used, and for each reason's grade, and they take the pose's word for which squar
 **Checked on every hint:** each step follows from the marks and the steps before it, and dropping any
 earlier step would spoil that. The check uses the solver's own code for each reason.
 
-**Only tested,** mostly on the 14 puzzles in src/samples.tests, which are No. 1 of each grade and pose
+**Only tested,** mostly on the 17 puzzles in src/samples.tests, which are No. 1 of each grade and pose
 and two rare ones:
 - That a number, a grade and a pose still give the same pieces, thumbprints and arrows.
+- That the numbers go through four poses, and never pick curled.
 - That the search for a puzzle ends, and that nothing panics.
 - That no step is a guess: a model of a person with a pencil (src/pencil.tests) gets each sentence of
   `explain` from the ones before it, by the reason that it gives. It also follows 1,000 small molds.
@@ -85,6 +86,8 @@ and two rare ones:
 - That the pages show the puzzle and its answer: the clay, the thumbprints, the letters and numbers
   around the grid and the key, the key's seams and turns, and the squares that the buffalo and its hollow
   cover. A puzzle page has its own `hint` command, and a sample mark that isn't right.
+- That you can tell clay from buffalo. No drawing enters the middle half of a square of clay. The curled
+  one covers at most a tenth of any, and at least a third of each of its own squares.
 - That no piece overlaps another, the hollow or the hoofprints, and that the key is clear of all those
   and the river. Its squares are at least 6 mm wide, and a scattered piece's turn has 2.5 mm type or more.
 - That following the sentences of `explain` pencils in the whole answer, and that its table agrees.

@@ -1,5 +1,5 @@
-// Puzzles as the first release printed them. People may have these on paper, so the maker has to go
-// on making them: if it doesn't, mend the maker and leave these alone.
+// Puzzles as they were first printed. People may have these on paper, so the maker has to go on
+// making them: if it doesn't, mend the maker and leave these alone.
 import random
 import ./grid { Square, Squares }
 import ./maker { Made, Order }
@@ -33,7 +33,7 @@ pub fn right_marks(pieces: [Squares], share: F64, edit rng: random.Rng) -> List<
   pieces.map(piece => Squares.of(piece.list().filter(_ => rng.chance(share))))
 }
 
-// No. 1 of each grade and pose, and then some rare ones.
+// No. 1 of each grade and pose, and some rare ones.
 pub const all: List<Sample> = [
   Sample {
     order: Order { number: 1, grade: :easy, pose: :standing },
@@ -280,6 +280,60 @@ pub const all: List<Sample> = [
       eeejJjccppPg
       kkkfffcaaaaa
       KFffffcccCaA
+      """,
+  },
+  // The curled pose came later.
+  Sample {
+    order: Order { number: 1, grade: :easy, pose: :curled },
+    is_mirrored: true,
+    arrows: "^<>>vv<<>vv>",
+    picture: """
+      hhhlllLllaaa
+      hhH####llccA
+      Gh########cC
+      g########ccc
+      g#########ii
+      g#########iI
+      g##########D
+      bb###fj##kKd
+      bBfffFjjkkdd
+      bbbeeeEjjjJd
+      """,
+  },
+  Sample {
+    order: Order { number: 1, grade: :medium, pose: :curled },
+    is_mirrored: true,
+    arrows: "^<<v<>^vv^vvv>",
+    picture: """
+      ggGjjjjjjaaa
+      Igg####jjJAa
+      ig########aa
+      i########ffa
+      C#########fF
+      c#########ff
+      c##########f
+      Ee###kk##nnl
+      eMmmddkkKnhl
+      eeeeddDhhNhL
+      bbBbbbdhhhhH
+      """,
+  },
+  Sample {
+    order: Order { number: 1, grade: :hard, pose: :curled },
+    is_mirrored: false,
+    arrows: "><^v^<>><vv><<",
+    picture: """
+      BccccfffffFfl
+      beeCcf####Lll
+      bNE########ll
+      bnnn########l
+      bbb#########l
+      bmm#########l
+      dm##########a
+      dmMJ##jk###Aa
+      dDjjjjjkhhHGa
+      ddiiiiIkkkKgg
+      dddiiiikkgggg
       """,
   },
 ]
