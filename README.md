@@ -37,37 +37,38 @@ square, after only the steps that this needs. With `--nudge` it names the piece 
 ## What's proved, checked and tested
 
 **Proved:**
-- **No other set of seams works** for any puzzle that's made (src/promises.stet). Each step of reasoning,
-  of every kind, is true of every answer (src/solver.stet), and reasoning that finishes ends at the
-  answer's pieces. That a person could find those steps, without guessing, is only tested.
-- The check of an answer accepts exactly those that keep the rules (src/puzzle.stet): no piece strikes
-  the buffalo or a waiting piece, however far it's pulled; every square of clay is in exactly one piece;
-  and each piece is joined up, holds its thumbprint and has that size.
+- **The answer works, and no other set of seams does,** for every puzzle that's made (src/puzzle.stet,
+  src/promises.stet). No piece strikes the buffalo or a waiting piece, however far it's pulled. Every
+  square of clay is in exactly one piece. Each piece is joined up, holds its thumbprint and has that size.
+- **Every step of `explain` or of a hint is true:** the piece has each square that the step gives it, and
+  none that the step rules out (src/solver.stet, src/hint.stet). That you could find the steps without
+  guessing is only tested. So are the shapes and verdicts that a hint lists under a step.
 - **A right mark is never called wrong, and a wrong one is never let through** (src/hint.stet). The
-  mistakes are exactly the squares marked for a piece that doesn't have them, and a puzzle is called
-  finished just when all its clay is marked rightly. A mark's rectangle has exactly the squares between
-  its corners, and is refused just if one isn't clay (src/marks.stet). Reading the rest of a mark is only
-  tested.
-- **Every step of a hint is true,** and no harder than the grade, and the last gives a piece at least one
-  square, and only unmarked ones. That there always is a hint is only tested.
-- The sets that all this rests on hold, count, combine, slide and flood the right squares
-  (src/grid.stet).
+  mistakes are exactly the squares marked for a piece that doesn't have them. A puzzle is called finished
+  when all its clay is marked rightly, and only then.
+- A rectangle in a mark means exactly the squares from one corner to the other, and is accepted just when
+  they're all clay (src/marks.stet). Reading a mark's turn and corners, and adding several marks up, are
+  only tested.
+- **A hint is no harder than the grade, and ends by giving a piece squares that you haven't marked**
+  (src/hint.stet). That there always is a hint is only tested.
 
-The proofs are about the puzzle in memory, and about calls that return. Turning a pose into squares,
-drawing the pages, wording the reasoning and the hints, and reading the command line are only tested.
-
-**Checked on every puzzle** before it can be drawn or explained. The program stops if one fails.
-- Its answer keeps the rules, and reasoning no harder than its grade finds every seam.
+**Checked on every puzzle.** It's proved that no puzzle is made unless it passes these:
+- Reasoning no harder than its grade finds every seam, and the reasoning of an easier grade gets stuck.
 - A medium or hard one uses its own kind of reasoning at least three times, and in every puzzle the
   turns rule something out at least twice.
 - Its pieces have from 3 squares to 8, 9 or 11, and those under the belly wait for another piece.
-- The reasoning of an easier grade gets stuck, and its buffalo and clay are those of its pose.
-
-It's proved that no puzzle gets around these. The proofs take the solver's word for which reason a step
-used, and for each reason's grade, and they take the pose's word for which squares are under the belly.
+- Its buffalo and clay are those of its pose.
 
 **Checked on every hint:** each step follows from the marks and the steps before it, and dropping any
 earlier step would spoil that. The check uses the solver's own code for each reason.
+
+**What the proofs leave out,** for puzzles and hints alike:
+- Whatever they say of a grade rests on the solver's own account: which steps it took, the reason for
+  each, how hard that reason is, and when it's stuck.
+- They cover the puzzle that the program works out, and not what it prints. Reading the command line,
+  turning a pose into squares (those under the belly too), drawing the pages and wording the steps are
+  only tested.
+- They don't say that the program always finishes, or that it never stops with an error.
 
 **Only tested,** mostly on the 17 puzzles in src/samples.tests, which are No. 1 of each grade and pose
 and two rare ones:
