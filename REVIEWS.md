@@ -24,3 +24,39 @@ checks the marks against another puzzle, and nothing in the reply shows that. On
 `4:A1-C1` is right, but `hint 5 4:A1-C1` says "The 4th piece doesn't have A1 B1 C1." That's as the hint
 ticket asks, and the page's own command has both options. But a curled puzzle always needs `--pose`, so
 the slip is now easier to make.
+
+## 2027-01-07, at 542eee8 (a second look, where the first didn't)
+
+**No bug found.** What was tried:
+- **Grades,** on 1,800 puzzles with random numbers, 120 of each grade and pose. A separate solver, with
+  README's kinds of reasoning, read them from their pages. It finished each at its grade, and no medium or
+  hard one at the grade below. No easy one fell to sizes and arrows alone. No two were alike, none
+  panicked, and the slowest took 6.4 s.
+- **About 42,000 hints from awkward marks,** on 133 of those, through a copy of the command that takes many
+  sets of marks at once: one square, one piece, all but one piece, the farthest squares, a blank patch,
+  and the places where simpler reasoning sticks. Each ended on the step that `explain`'s order gives, with
+  no leap and no spare step. The longest reply had 8 lines.
+- **Pages that were printed earlier:** 90 puzzles are the same from builds of 391df85 (the first README)
+  and ecc7270 (before hints), and so is `explain` from the second. A page's bytes were the same with
+  `--count`, and on one core in another locale.
+- **Stopping `make`,** by Ctrl-C, a kill or a limit on file size, left only whole pages. A failed save kept
+  the old page.
+- **Slips of the hand:** options after marks, repeated or misspelled options, a missing number, and marks
+  such as `4th:A1`, `4:A1,` and `4:A1 B1`. Of a repeated option the last counts. The given cases pass.
+- **Printing** to PDF on US Letter, in Chromium: a puzzle page and two answer pages take one sheet each.
+
+**For the owner to decide:**
+1. **Should a hard page also name the medium reasoning?** It only says to sketch a piece's few shapes.
+   With that (four shapes or fewer) and the easy steps, 297 of 600 hard puzzles get stuck. No. 6, hard,
+   resting sticks with 11 squares to go. The way on is "The 9th piece can't be finished without L1 K2",
+   which only a medium page teaches, and that piece then has 17 shapes. README promises only a page's own
+   grade, but someone who's handed just a hard page isn't told all that they'll need.
+2. **Is a medium puzzle still medium if careful counting solves it?** README's easy reasoning is "which
+   piece can get to a square, given sizes". The solver counts only the way from the thumbprint, and not the
+   squares that a piece must spend to join up what it already has. If a piece can get a square only when
+   some shape of its size has it, the easy steps finish 196 of 600 medium puzzles. No. 6, medium, resting
+   needs that just once: the 9th piece has two squares left to join E2 to C3, so it can't get F2 or E4.
+   No hard puzzle fell to medium reasoning in this way.
+3. **Should the rules keep a margin in any font?** With neither Palatino nor Liberation Serif installed,
+   and DejaVu Serif in their place, the first line of the rules ends about 3 mm from the sheet's right
+   edge. It stays on the sheet, but a printer may clip it. No printer was tried.
