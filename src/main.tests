@@ -182,6 +182,31 @@ test "hint checks the marks on a curled puzzle" with scenarios {
   })
 }
 
+test "a hint for the wrong pose or grade says which puzzle it checked" with scenarios {
+  set_time_limit(120s)
+  (arguments, lines) = each(
+    ("5 4:A1-C1", "No. 5 · easy · walking\nThe 4th piece doesn't have A1 B1 C1."),
+    ("5 -g medium --nudge 4:A1-C1", "No. 5 · medium · walking\nLook again at the 4th piece."),
+    (
+      "5 -p curled 4:A1-C1",
+      "No. 5 · easy · curled\nRight so far. Squares to go: 52.\nOnly the 12th piece can get F8 G8.",
+    ),
+  )
+  expect_hint(arguments, lines)
+}
+
+test "so does the complaint about a mark that it refuses" with scenarios {
+  set_time_limit(120s)
+  (mark, complaint) =
+    each(("4:A2-E2", "includes a square that isn't clay"), ("15:L9,M9", "names no piece"))
+  with_tool(() => {
+    expect run_command("hint 5 {mark}") == CommandResult {
+      exit_code: 2,
+      stderr: "buffalo: No. 5 · easy · walking: the mark \"{mark}\" {complaint}\n",
+    }
+  })
+}
+
 test "the help and the complaint about an unknown pose list all five" with scenarios {
   names = "standing, walking, resting, sleeping, curled"
   command = each("make", "explain", "hint")
