@@ -1,5 +1,6 @@
 // These tests run the real main on a simulated machine.
 import server/scenarios { CommandResult, read_file, run_command, write_file }
+import ./reading
 import ./samples
 
 fn with_tool(scene: fn()) { scenarios.run(main, autostart: false, scene) }
@@ -203,6 +204,44 @@ test "so does the complaint about a mark that it refuses" with scenarios {
     expect run_command("hint 5 {mark}") == CommandResult {
       exit_code: 2,
       stderr: "buffalo: No. 5 · easy · walking: the mark \"{mark}\" {complaint}\n",
+    }
+  })
+}
+
+// Saves a puzzle's pages, and returns the name under the title, and a mark for each square of clay,
+// as the answer page has it.
+fn printed_puzzle(options: Str) -> (Text, List<Text>) {
+  saved = run_command("make out -n {options}").stdout
+  pages = saved.lines().map(file => read_file("out/{file}") else panic("{file} wasn't saved"))
+  [puzzle, answer] = pages else panic("there aren't two pages")
+
+  var seams = List<Text>()
+  for turn, piece in reading.after_each(answer, "class=\"piece\"") {
+    seams.append(reading.washed_squares(piece).list().map(square => "{turn + 1}:{square.name()}"))
+  }
+
+  (reading.between(reading.after_each(puzzle, "<text")[1], ">", "<"), seams)
+}
+
+test "whatever hint makes of the marks, it names the puzzle as its page does" with scenarios {
+  set_time_limit(120s)
+  options = each("3", "1 -p curled", "5 -g medium")
+  nudge = each("", "--nudge")
+  with_tool(() => {
+    (name, seams) = printed_puzzle(options)
+    for (pencilled, verdict) in [
+      ("", "Right so far."),
+      ("1:A1 2:A1", if nudge == "" { "The " } else { "Look again" }),
+      (seams.join(" "), "Every seam is right."),
+    ] {
+      expect run_command("hint {options} {nudge} {pencilled}").stdout
+        .starts_with("{name}\n{verdict}")
+    }
+
+    for mark in ["A1", "99:A1", "1:Z1"] {
+      result = run_command("hint {options} {nudge} {mark}")
+      expect result.exit_code == 2 and result.stdout == ""
+      expect result.stderr.contains(name) and result.stderr.contains("\"{mark}\"")
     }
   })
 }
