@@ -19,6 +19,7 @@ None.
    grade. So following hints always finishes the puzzle.
 10. A hint has no step that I must take on trust, and none that I don't need.
 11. I can always tell which squares are clay and which are buffalo.
+12. Whenever `hint` judges or refuses my marks, it tells me which puzzle it used.
 
 ## Other rules
 - A square is all buffalo or all clay. The bare paper around the drawing counts as buffalo. The drawing
@@ -43,8 +44,9 @@ None.
   scattered piece has its turn beside its thumbprint, in type whose size is at least 2.5 mm.
 - Each puzzle page gives its own `hint` command, and a sample mark. That mark is the same on every page
   and is right for no puzzle, so it gives nothing away.
-- `hint` quotes the first mark that it can't accept, and exits with 2. A mark has no spaces, and its
-  numbers are plain digits, which may have leading zeros. One like `-A1` is reported as an unknown option.
+- `hint` names the puzzle and quotes the first mark that it can't accept, on standard error, and exits
+  with 2. A mark has no spaces, and its numbers are plain digits, which may have leading zeros. One like
+  `-A1` is reported as an unknown option, before any puzzle is chosen, so that complaint names none.
 - A hint reasons in the order of `explain`, and stops at the first step that gives a piece a square. An
   earlier step is printed whole, even if only one of its squares matters. "A few shapes" is four or fewer
   at that point in the hint, so a step that's needed to get down to four is printed.

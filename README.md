@@ -28,6 +28,9 @@ the rectangle with corners A10 and C10. Thumbprints count as marked. If any mark
 just the mistakes. Otherwise it counts the squares to go, and gives the next step that wins a piece a
 square, after only the steps that this needs. With `--nudge` it names the piece to look at, and no square.
 
+Every reply begins with the name of the puzzle that was checked, such as `No. 5 · easy · walking`, and a
+complaint about a mark has it too. If that isn't the name on your page, give its `--grade` and `--pose`.
+
 | Grade | The hardest reasoning that it needs |
 |-|-|
 | easy | Which piece can get to a square, given sizes, arrows, the buffalo and the turns |
@@ -79,6 +82,7 @@ and two rare ones:
   `explain` from the ones before it, by the reason that it gives. It also follows 1,000 small molds.
 - That following hints finishes the puzzle, from a blank page or from scattered right marks, and that
   the count of squares to go is right.
+- That every reply of `hint`, and every complaint about a mark, names the puzzle as its page does.
 - That the same model can follow each hint as it's printed, can't without any one of its earlier steps,
   and lists the same shapes and verdicts.
 - That a harder reason is only used when the simpler ones are stuck, and that a medium or hard page names

@@ -93,10 +93,17 @@ fn explain(options: Explain) {
   io.write_stdout(words.walkthrough(made))
 }
 
+// A mark that doesn't fit the puzzle of this order.
+data Refusal { order: Order, bad: BadMark }
+
 fn give_hint(options: Hint) {
   made = maker.make(order_for(options.number, options.grade, options.pose))
-  marked = marks.read(made.mold.puzzle, options.marks)
-  io.write_stdout(words.reply_text(hint.reply(made, marked), options.nudge))
+  marked = marks.read(made.mold.puzzle, options.marks) catch bad {
+    fail Refusal { order: made.order, bad }
+  }
+
+  reply = words.reply_text(hint.reply(made, marked), options.nudge)
+  io.write_stdout("{words.caption(made.order)}\n{reply}")
 }
 
 fn run(command: Command) {
@@ -111,8 +118,11 @@ fn main() -> u8 {
   options = cli.read<Options>("buffalo") catch e { return cli.report(e) }
   run(options.command) catch e {
     return match e {
-      BadMark(bad) =>
-        io.report(2, "buffalo: the mark \"{system.unquoted_line(bad.mark)}\" {bad.fault.complaint}")
+      Refusal { order, bad } => {
+        name = system.unquoted_line(words.caption(order))
+        mark = system.unquoted_line(bad.mark)
+        io.report(2, "buffalo: {name}: the mark \"{mark}\" {bad.fault.complaint}")
+      }
       io.Error(error) => io.report(1, "buffalo: {error}")
     }
   }

@@ -90,6 +90,7 @@ test "hint lists just the mistakes, and a nudge just their pieces" with scenario
   expect_hint(
     "1 --pose standing {slips}",
     """
+      No. 1 · easy · standing
       The 2nd piece doesn't have L5.
       The 9th piece doesn't have A3 B4.
       The 12th piece doesn't have G10.
@@ -98,6 +99,7 @@ test "hint lists just the mistakes, and a nudge just their pieces" with scenario
   expect_hint(
     "1 --pose standing --nudge {slips}",
     """
+      No. 1 · easy · standing
       Look again at the 2nd piece.
       Look again at the 9th piece.
       Look again at the 12th piece.
@@ -111,7 +113,7 @@ test "hint says when every seam is right" with scenarios {
     + " 11:E1,F1,E2,G2 12:F8,G8,H8,F9,G9,H9 13:K9,L9,I10,J10,K10 14:B7,C7 15:I2,G3,H3,I3,F4"
   expect_hint(
     "1 --pose standing {seams}{each("", " --nudge")}",
-    "Every seam is right. Let the buffalo go!",
+    "No. 1 · easy · standing\nEvery seam is right. Let the buffalo go!",
   )
 }
 
@@ -122,15 +124,17 @@ test "a bad mark is quoted, and nothing else is printed" with scenarios {
     ("-1:A1,", "isn't written like 2:A1-D1,A9"),
   )
   with_tool(() => {
-    expect run_command("hint 1 --pose standing 2:L5 {mark}")
-      == CommandResult { exit_code: 2, stderr: "buffalo: the mark \"{mark}\" {complaint}\n" }
+    expect run_command("hint 1 --pose standing 2:L5 {mark}") == CommandResult {
+      exit_code: 2,
+      stderr: "buffalo: No. 1 · easy · standing: the mark \"{mark}\" {complaint}\n",
+    }
   })
 }
 
 test "a hint from a blank page is the first step of explain" with scenarios {
   expect_hint(
     "1 --pose standing",
-    "Right so far. Squares to go: 64.\nOnly the 15th piece can get F4.",
+    "No. 1 · easy · standing\nRight so far. Squares to go: 64.\nOnly the 15th piece can get F4.",
   )
 }
 
@@ -140,7 +144,7 @@ test "a nudge names just the piece of the hint's last step" with scenarios {
     + " 9:I2,I3 10:H8,I8,H9 11:C8,D9 12:J5"
   expect_hint(
     "15 --grade medium --nudge {pencilled}",
-    "Right so far. Squares to go: 30.\nLook at the 1st piece.",
+    "No. 15 · medium · sleeping\nRight so far. Squares to go: 30.\nLook at the 1st piece.",
   )
 }
 
@@ -148,6 +152,7 @@ test "a hint has just the steps that its last one needs" with scenarios {
   expect_hint(
     "14 14:F4 1:d2-c2 2:A9,A10-C10 8:F8,G8 8:G8-G9,H9 11:A2 13:C6,b7",
     """
+      No. 14 · easy · resting
       Right so far. Squares to go: 53.
       The 6th piece can't have G3 G4 H4 I4 J4 K4, or it would strike a waiting piece.
       The 9th piece can't have H4 L5 L6 L7 L8 L9, or it would strike a waiting piece.
@@ -174,11 +179,14 @@ test "a curled puzzle's pages are named and headed like the others" with scenari
 test "hint checks the marks on a curled puzzle" with scenarios {
   set_time_limit(120s)
   with_tool(() => {
-    expect run_command("hint 5 --pose curled --nudge 3:a1-a9 1:A1-I1")
-      == CommandResult { stdout: "Look again at the 1st piece.\nLook again at the 3rd piece.\n" }
+    expect run_command("hint 5 --pose curled --nudge 3:a1-a9 1:A1-I1") == CommandResult {
+      stdout: "No. 5 · easy · curled\nLook again at the 1st piece.\nLook again at the 3rd piece.\n",
+    }
+
     expect run_command("hint 5 -p curled 1:A1-J9") == CommandResult {
       exit_code: 2,
-      stderr: "buffalo: the mark \"1:A1-J9\" includes a square that isn't clay\n",
+      stderr: "buffalo: No. 5 · easy · curled:"
+        + " the mark \"1:A1-J9\" includes a square that isn't clay\n",
     }
   })
 }

@@ -100,7 +100,7 @@ fn hint_text(hint: Hint) -> Text {
   text
 }
 
-// What `hint` prints. A nudge names no square.
+// What `hint` prints under the puzzle's name. A nudge names no square.
 pub fn reply_text(reply: Reply, is_nudge: Bool) -> Text {
   var text = ""
   match reply {

@@ -6,6 +6,7 @@ set -eu
 "$PROGRAM" hint 9 -g hard 1:A8 2:K10-N10 4:N5-N7 6:G1,H1 7:D10 10:C7-C9 11:I1,J1 12:G2-I2,G3,H3,J3 \
   13:L1-N1,L2,M2,M3,N3,M4 14:H7-H9 15:K6,K7 16:A5 > hint.txt
 diff hint.txt - <<'END'
+No. 9 · hard · walking
 Right so far. Squares to go: 46.
 The 1st piece has only a few shapes. Of those that leave the others room, and no square out of their reach, all have A7, and none has B7.
   A7 A8 B8: fits
