@@ -1,4 +1,5 @@
 // These tests run the real main on a simulated machine.
+import shlex
 import server/scenarios { CommandResult, read_file, run_command, write_file }
 import ./reading
 import ./samples
@@ -129,6 +130,25 @@ test "a bad mark is quoted, and nothing else is printed" with scenarios {
       stderr: "buffalo: No. 1 · easy · standing: the mark \"{mark}\" {complaint}\n",
     }
   })
+}
+
+// The complaint quotes a mark that was typed like this, and is malformed, as `quoted`.
+fn expect_quoted(typed: Str, quoted: Str) {
+  with_tool(() => {
+    expect run_command(shlex.join(["hint", "3", typed])) == CommandResult {
+      exit_code: 2,
+      stderr: "buffalo: No. 3 · easy · sleeping:"
+        + " the mark \"{quoted}\" isn't written like 2:A1-D1,A9\n",
+    }
+  })
+}
+
+test "a line break in a mark is escaped once" with scenarios {
+  expect_quoted("4:A1\nB1", `4:A1\x0aB1`)
+}
+
+test "a backslash in a mark shows as it was typed" with scenarios {
+  expect_quoted(`4:A1\B1`, `4:A1\B1`)
 }
 
 test "a hint from a blank page is the first step of explain" with scenarios {
