@@ -151,6 +151,34 @@ test "a backslash in a mark shows as it was typed" with scenarios {
   expect_quoted(`4:A1\B1`, `4:A1\B1`)
 }
 
+// Each character shows as itself, but for one that could break the line or act on a terminal, whose
+// bytes are spelled out. A tab does neither.
+fn expect_shown(typed: Str) {
+  var quoted = ""
+  for char in typed.chars {
+    if char.is_unsafe_to_print() and char != '\t' {
+      for byte in "{char}".bytes { quoted += `\x` + byte.hex(2) }
+    } else {
+      quoted.push_char(char)
+    }
+  }
+
+  expect_quoted("?{typed}", "?{quoted}")
+}
+
+// No command line can hold a NUL.
+type Typed = Text where not it.has(0)
+
+test "whatever is in a mark, it's quoted as typed, on one line" (typed: Typed) with scenarios {
+  set_time_limit(120s)
+  expect_shown(typed)
+}
+
+test "so is a mark with all of ASCII, with other line breaks, or of great length" with scenarios {
+  ascii = List.filled_by(127, at => "{Char(u8(at + 1))}").join("")
+  expect_shown(each(ascii, "é\u{85}\u{2028}\u{202e}", `\x0a"`.repeat(1000)))
+}
+
 test "a hint from a blank page is the first step of explain" with scenarios {
   expect_hint(
     "1 --pose standing",
