@@ -47,6 +47,8 @@ None.
 - `hint` names the puzzle and quotes the first mark that it can't accept, on standard error, and exits
   with 2. A mark has no spaces, and its numbers are plain digits, which may have leading zeros. One like
   `-A1` is reported as an unknown option, before any puzzle is chosen, so that complaint names none.
+- A refused mark is quoted whole and as it was typed, backslashes, quotes and tabs too. A line break, or
+  another character that a terminal would act on, is escaped once, as in `\x0a`.
 - A hint reasons in the order of `explain`, and stops at the first step that gives a piece a square. An
   earlier step is printed whole, even if only one of its squares matters. "A few shapes" is four or fewer
   at that point in the hint, so a step that's needed to get down to four is printed.

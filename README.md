@@ -83,6 +83,7 @@ and two rare ones:
 - That following hints finishes the puzzle, from a blank page or from scattered right marks, and that
   the count of squares to go is right.
 - That every reply of `hint`, and every complaint about a mark, names the puzzle as its page does.
+  A refused mark is quoted as it was typed, on one line, with its line breaks escaped.
 - That the same model can follow each hint as it's printed, can't without any one of its earlier steps,
   and lists the same shapes and verdicts.
 - That a harder reason is only used when the simpler ones are stuck, and that a medium or hard page names

@@ -119,9 +119,9 @@ fn main() -> u8 {
   run(options.command) catch e {
     return match e {
       Refusal { order, bad } => {
-        name = system.unquoted_line(words.caption(order))
-        mark = system.unquoted_line(bad.mark)
-        io.report(2, "buffalo: {name}: the mark \"{mark}\" {bad.fault.complaint}")
+        // This is escaped as a whole, since a log line would escape a mark between quotes again.
+        complaint = "{words.caption(order)}: the mark \"{bad.mark}\" {bad.fault.complaint}"
+        io.report(2, "buffalo: {system.unquoted_line(complaint)}")
       }
       io.Error(error) => io.report(1, "buffalo: {error}")
     }
