@@ -66,13 +66,12 @@ fn hints_for(reason: Reason) -> List<Text> {
   }
 }
 
-test "a page names all the reasoning of its grade, and none that's harder" {
+test "a page names all the reasoning that its grade may need, and none that's harder" {
   made = samples.all[each(0..samples.all.size)].made()
   rules_text = rules_of(made)
   for reason in Reason.all {
     for hint in hints_for(reason) {
-      if reason.grade == made.order.grade { expect rules_text.contains(hint) }
-      if Int(reason.grade) > Int(made.order.grade) { expect not rules_text.contains(hint) }
+      expect rules_text.contains(hint) == (Int(reason.grade) <= Int(made.order.grade))
     }
   }
 }
