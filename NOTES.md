@@ -20,6 +20,7 @@ None.
 10. A hint has no step that I must take on trust, and none that I don't need.
 11. I can always tell which squares are clay and which are buffalo.
 12. Whenever `hint` judges or refuses my marks, it tells me which puzzle it used.
+13. A puzzle page names all the medium and hard reasoning that its grade may need, and none that's harder.
 
 ## Other rules
 - A square is all buffalo or all clay. The bare paper around the drawing counts as buffalo. The drawing
@@ -27,7 +28,8 @@ None.
 - A turn is one straight pull of one piece, right off the grid. A piece may slide through the place of
   one that has already gone.
 - Pieces have at least 3 squares, and at most 8, 9 or 11 by grade. No reasoning relies on that.
-- Harder grades have a slightly larger grid.
+- Harder grades have a slightly larger grid. Its squares are at least 12 mm wide, and the story, rules
+  and advice around it are in 3.9 mm type.
 - In every puzzle the turns rule something out at least twice, when sizes and arrows alone are stuck.
   A medium or hard one uses its own kind of reasoning at least three times.
 - "The clay under the belly waits" means that each piece with a square right under the belly has an

@@ -86,8 +86,8 @@ and two rare ones:
   A refused mark is quoted as it was typed, on one line, with its line breaks escaped.
 - That the same model can follow each hint as it's printed, can't without any one of its earlier steps,
   and lists the same shapes and verdicts.
-- That a harder reason is only used when the simpler ones are stuck, and that a medium or hard page names
-  all the reasoning of its own grade.
+- That a harder reason is only used when the simpler ones are stuck, and that a page names all the medium
+  and hard reasoning that its grade may need, and none that's harder.
 - That a horn hooks over a square that can only go sideways.
 - That the pages show the puzzle and its answer: the clay, the thumbprints, the letters and numbers
   around the grid and the key, the key's seams and turns, and the squares that the buffalo and its hollow

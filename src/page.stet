@@ -43,11 +43,13 @@ pub fn placed(x: Int, y: Int, square_size: Int, drawing: Html) -> Html {
   "<g transform='translate({x} {y}) scale({scale})'>\n{drawing}</g>\n"
 }
 
+pub const line_height = 52
+
 // Lines of text, with the first one's baseline at y.
 pub fn paragraph(x: Int, y: Int, lines: Str) -> Html {
   var rows = List<Html>()
   for row, line in lines.lines() {
-    rows.push("<text x='{x}' y='{y + 52 * row}' font-size='39'>{line}</text>\n")
+    rows.push("<text x='{x}' y='{y + line_height * row}' font-size='39'>{line}</text>\n")
   }
 
   Html.join(rows)

@@ -30,6 +30,8 @@ fn advice(grade: Grade) -> Str {
       and, rarely, whether it would strike clay that only later pieces can get.
       """
     :hard => """
+      You may need to ask which squares a piece can't be finished without,
+      and, rarely, whether it would strike clay that only later pieces can get.
       At times you'll need to sketch a piece's few shapes. Drop any that leaves
       another piece too little room, or leaves a square that no piece can get.
       """
@@ -56,20 +58,29 @@ fn board(order: Order, block: Block, puzzle: Puzzle, edit rng: random.Rng) -> Ht
     """
 }
 
+// How much room a paragraph takes, with the gap after it.
+fn height_of(lines: Str) -> Int { page.line_height * lines.lines().size + 32 }
+
 pub fn draw(order: Order, block: Block, puzzle: Puzzle) -> Text {
   var rng = page.brush(order)
-  size = min(1740 / block.width, 1700 / block.height)
-  (left, top) = ((page.width - size * block.width) / 2, 1400 - size * block.height / 2)
+
+  // The text stands on the foot of the page, and the grid is centered in the room above it.
+  closing = "Just one set of seams works, and you never have to guess.\n{advice(order.grade)}"
+  help_y = 2780
+  closing_y = help_y - height_of(closing)
+  rules_y = closing_y - height_of(rules)
+  (ceiling, floor) = (550, rules_y - 96)
+  size = min(1740 / block.width, (floor - ceiling) / block.height)
+  (left, top) = ((page.width - size * block.width) / 2, (ceiling + floor - size * block.height) / 2)
   mold = page.placed(left, top, size, board(order, block, puzzle, edit rng))
 
   sample = Thumbprint { square: Square { x: 0, y: 0 }, size: 5, direction: :right }
-  legend = page.placed(240, 2325, 170, page.thumbprint(sample, 1, edit rng))
-  closing = "Just one set of seams works, and you never have to guess.\n{advice(order.grade)}"
+  legend = page.placed(240, rules_y - 25, 170, page.thumbprint(sample, 1, edit rng))
   body: Html = """
     <g text-anchor="middle">{page.paragraph(page.width / 2, 405, story)}</g>
     <g id="mold">{mold}</g>
-    <g id="rules">{legend}{page.paragraph(460, 2350, rules)}{page.paragraph(460, 2590, closing)}</g>
-    <g id="help" fill="#86462c">{page.paragraph(460, 2780, offer_of_help(order))}</g>
+    <g id="rules">{legend}{page.paragraph(460, rules_y, rules)}{page.paragraph(460, closing_y, closing)}</g>
+    <g id="help" fill="#86462c">{page.paragraph(460, help_y, offer_of_help(order))}</g>
 
     """
   page.document("Let the Buffalo Go", order, body)

@@ -5,6 +5,9 @@ import ./reading { group }
 import ./samples
 import ./solver { Reason }
 
+// The sample thumbprint beside the rules is the highest thing under the grid.
+fn legend_top(svg: Str) -> Int { reading.translation(group(svg, "id=\"rules\"")).1 }
+
 fn expect_faithful(made: Made) {
   (order, block, puzzle) = (made.order, made.block, made.mold.puzzle)
   svg = draw(order, block, puzzle)
@@ -27,7 +30,7 @@ fn expect_faithful(made: Made) {
   size = reading.square_size(mold)
   expect size >= 120
   expect left - size / 2 >= 100 and left + size * block.width <= 2000
-  expect top - size / 2 >= 470 and top + size * block.height <= 2290
+  expect top - size / 2 >= 470 and top + size * block.height + 35 <= legend_top(svg)
 }
 
 test "the page shows just the puzzle's clay and thumbprints" {
@@ -92,11 +95,12 @@ test "a page gives its own hint command, and a sample mark that gives nothing aw
 test "the lines below the grid are clear of it, of each other and of the sheet's edge" {
   made = samples.all[each(0..samples.all.size)].made()
   svg = draw(made.order, made.block, made.mold.puzzle)
-  var floor = 2290
+  mold = group(svg, "id=\"mold\"")
+  var floor = reading.translation(mold).1 + reading.square_size(mold) * made.block.height + 40
   for line in reading.after_each(reading.between(svg, "id=\"rules\"", "</svg>"), "<text x=") {
     baseline = reading.number(reading.attribute(line, "y"))
     size = reading.number(reading.attribute(line, "font-size"))
-    expect baseline - size >= floor
+    expect size >= 39 and baseline - size >= floor
     floor = baseline + size / 4
   }
 
