@@ -1,7 +1,9 @@
 import ./answer_page
 import ./lettering
 import ./maker { Made, Number }
+import ./poses { Pose }
 import ./puzzle_page
+import ./reading
 import ./samples { Sample }
 
 // The sample's puzzle, under another number.
@@ -19,4 +21,31 @@ test "in DejaVu Serif, the rules and the longest hint command end 10 mm from the
   lines = lettering.all(puzzle_page.draw(made.order, made.block, made.mold.puzzle))
   line = lines.first_where(it => it.text.starts_with(start)) else panic("there's no such line")
   expect line.margin() >= 10.0
+}
+
+fn expect_clear_text(made: Made) {
+  puzzle = puzzle_page.draw(made.order, made.block, made.mold.puzzle)
+  for svg in [puzzle, answer_page.draw(made)] {
+    texts = lettering.all(svg)
+    expect texts.size == svg.count("</text>")
+    expect texts.filter(it => it.margin() < 10.0).map(it => it.text) == []
+    for at, text in texts { expect texts[..at].filter(it => it.overlaps(text)) == [] }
+  }
+
+  // The lines under the grid keep to the right of the sample thumbprint.
+  rules = reading.group(puzzle, "id=\"rules\"")
+  legend = reading.group(rules, "translate(")
+  legend_right = reading.translation(legend).0 + reading.square_size(legend)
+  lines = lettering.all(rules.replace(legend, "") + reading.group(puzzle, "id=\"help\""))
+  expect lines.all(line => line.left >= F64(legend_right + 20))
+}
+
+test "no text on either page overlaps another, or comes within 10 mm of an edge" {
+  // All digits are equally wide, so no number is longer than the largest.
+  expect_clear_text(renumbered(samples.all[each(0..samples.all.size)], each(0, Int.max_value())))
+}
+
+test "nor does it for any number" (number: Number, pose: Pose) {
+  set_time_limit(120s)
+  expect_clear_text(maker.make(Order { number, grade: :easy, pose }))
 }
