@@ -21,6 +21,8 @@ None.
 11. I can always tell which squares are clay and which are buffalo.
 12. Whenever `hint` judges or refuses my marks, it tells me which puzzle it used.
 13. A puzzle page names all the medium and hard reasoning that its grade may need, and none that's harder.
+14. No text overlaps anything, or comes within 10 mm of the sheet's edge, for any number, in Liberation
+    Serif or in DejaVu Serif.
 
 ## Other rules
 - A square is all buffalo or all clay. The bare paper around the drawing counts as buffalo. The drawing

@@ -22,6 +22,9 @@ standing, walking, resting, sleeping and curled. The numbers go through the firs
 only with `--pose curled`. A number, a grade and a pose always give the same puzzle, and all three are on
 its pages.
 
+The pages ask for Palatino, then Liberation Serif, and then any serif font. In Liberation Serif and in
+DejaVu Serif, all text stays at least 10 mm from every edge. That isn't promised in a font wider than those.
+
 `hint` takes a number, a grade and a pose as `explain` does. Each puzzle page has its own command, which
 calls the program `buffalo`. A mark says what you've pencilled: `2:A9,A10-C10` gives the 2nd piece A9, and
 the rectangle with corners A10 and C10. Thumbprints count as marked. If any mark is wrong, `hint` lists
@@ -96,6 +99,8 @@ and two rare ones:
   one covers at most a tenth of any, and at least a third of each of its own squares.
 - That no piece overlaps another, the hollow or the hoofprints, and that the key is clear of all those
   and the river. Its squares are at least 6 mm wide, and a scattered piece's turn has 2.5 mm type or more.
+- That no text on either page overlaps other text or comes within 10 mm of an edge, even with the longest
+  number. That goes by a table of the letters' widths in those two fonts (src/lettering.tests).
 - That following the sentences of `explain` pencils in the whole answer, and that its table agrees.
 - That gray pencil has a contrast of at least 4.5 to 1 on the darkest wash.
 

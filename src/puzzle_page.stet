@@ -58,6 +58,9 @@ fn board(order: Order, block: Block, puzzle: Puzzle, edit rng: random.Rng) -> Ht
     """
 }
 
+// From here, the longest line under the grid ends over 10 mm from the edge, even in DejaVu Serif.
+const text_left = 370
+
 // How much room a paragraph takes, with the gap after it.
 fn height_of(lines: Str) -> Int { page.line_height * lines.lines().size + 32 }
 
@@ -75,12 +78,12 @@ pub fn draw(order: Order, block: Block, puzzle: Puzzle) -> Text {
   mold = page.placed(left, top, size, board(order, block, puzzle, edit rng))
 
   sample = Thumbprint { square: Square { x: 0, y: 0 }, size: 5, direction: :right }
-  legend = page.placed(240, rules_y - 25, 170, page.thumbprint(sample, 1, edit rng))
+  legend = page.placed(text_left - 220, rules_y - 25, 170, page.thumbprint(sample, 1, edit rng))
   body: Html = """
     <g text-anchor="middle">{page.paragraph(page.width / 2, 405, story)}</g>
     <g id="mold">{mold}</g>
-    <g id="rules">{legend}{page.paragraph(460, rules_y, rules)}{page.paragraph(460, closing_y, closing)}</g>
-    <g id="help" fill="#86462c">{page.paragraph(460, help_y, offer_of_help(order))}</g>
+    <g id="rules">{legend}{page.paragraph(text_left, rules_y, rules)}{page.paragraph(text_left, closing_y, closing)}</g>
+    <g id="help" fill="#86462c">{page.paragraph(text_left, help_y, offer_of_help(order))}</g>
 
     """
   page.document("Let the Buffalo Go", order, body)
