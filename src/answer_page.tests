@@ -1,4 +1,5 @@
 import ./grid { Square, Squares }
+import ./lettering
 import ./maker { Order }
 import ./poses { Pose }
 import ./reading { after_each, between, group, translation }
@@ -137,4 +138,21 @@ test "and so does the page of any number" (number: maker.Number, pose: Pose) {
 test "and so does one whose hoofprints would start above the key, if it were centered" {
   set_time_limit(120s)
   expect_faithful(maker.make(Order { number: each(191, 755), grade: :easy, pose: :sleeping }))
+}
+
+// The text that the edge of the buffalo runs through. Both are in the key's own measure.
+fn crossed_texts(made: Made, svg: Str) -> List<Text> {
+  dots = reading.outline_dots(figure.buffalo(made.block, :umber).xml())
+  lettering.all(svg)
+    .filter(it => {
+      dots.any(dot => it.left < F64(dot.x) < it.right and it.top < F64(dot.y) < it.bottom)
+    })
+    .map(it => it.text)
+}
+
+test "a turn of two digits in the key is clear of the muzzle beside it" {
+  set_time_limit(120s)
+  made = maker.make(Order { number: 13, grade: :easy, pose: :standing })
+  expect made.mold.puzzle.thumbprints[13].square.name() == "C5"
+  expect crossed_texts(made, key(made).xml()) == []
 }

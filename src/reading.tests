@@ -160,6 +160,9 @@ fn rings_of(svg: Str) -> List<List<Dot>> {
   rings
 }
 
+// Dots along the edges of a drawing's shapes, where they end up.
+pub fn outline_dots(svg: Str) -> List<Dot> { rings_of(svg).flat_map(ring => ring) }
+
 // The dots that a drawing covers, of those whose x and y are both among the probes.
 fn covered_dots(svg: Str, probes: [Int]) -> Set<Dot> {
   var dots = Set<Dot>()
