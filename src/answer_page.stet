@@ -2,6 +2,7 @@
 import markup
 import random
 import ./figure
+import ./grid { Square }
 import ./maker { Made }
 import ./page
 import ./paint { unit }
@@ -39,15 +40,20 @@ fn scene(made: Made, scatter: Scatter, size: Int, edit rng: random.Rng) -> Html 
   Html.join(parts)
 }
 
+fn key_turn(square: Square, turn: Int) -> Html {
+  """
+    <text x="{square.x * unit + unit / 2}" y="{square.y * unit + 72}" font-size="64" text-anchor="middle" fill="#1f3f66">{turn + 1}</text>
+    """
+}
+
 // The mold as it was, with its seams drawn in, and each piece's turn where its thumbprint was.
 fn key(made: Made) -> Html {
   puzzle = made.mold.puzzle
   var seams = List<Html>()
   for turn, piece in made.mold.pieces {
-    square = puzzle.thumbprints[turn].square
     seams.push("""
       <path class="seam" d="{paint.outline(piece, 0, 0)}" fill="none" stroke="#3a2a22" stroke-width="9" stroke-linejoin="round"/>
-      <text x="{square.x * unit + unit / 2}" y="{square.y * unit + 72}" font-size="64" text-anchor="middle" fill="#1f3f66">{turn + 1}</text>
+      {key_turn(puzzle.thumbprints[turn].square, turn)}
 
       """)
   }

@@ -1,7 +1,7 @@
-import ./grid { Square, Squares }
+import ./grid { Squares }
 import ./lettering
 import ./maker { Order }
-import ./poses { Pose }
+import ./poses { Block, Pose }
 import ./reading { after_each, between, group, translation }
 import ./samples
 
@@ -141,8 +141,8 @@ test "and so does one whose hoofprints would start above the key, if it were cen
 }
 
 // The text that the edge of the buffalo runs through. Both are in the key's own measure.
-fn crossed_texts(made: Made, svg: Str) -> List<Text> {
-  dots = reading.outline_dots(figure.buffalo(made.block, :umber).xml())
+fn crossed_texts(block: Block, svg: Str) -> List<Text> {
+  dots = reading.outline_dots(figure.buffalo(block, :umber).xml())
   lettering.all(svg)
     .filter(it => {
       dots.any(dot => it.left < F64(dot.x) < it.right and it.top < F64(dot.y) < it.bottom)
@@ -154,5 +154,21 @@ test "a turn of two digits in the key is clear of the muzzle beside it" {
   set_time_limit(120s)
   made = maker.make(Order { number: 13, grade: :easy, pose: :standing })
   expect made.mold.puzzle.thumbprints[13].square.name() == "C5"
-  expect crossed_texts(made, key(made).xml()) == []
+  expect crossed_texts(made.block, key(made).xml()) == []
+}
+
+test "so is a turn on any square of clay, and it keeps inside the seams" {
+  sample = samples.all[each(0..samples.all.size)].made()
+  block = Block { ..sample.block, is_mirrored: each(false, true) }
+  turn = each(8, 19)
+  squares = block.clay().list()
+  svg = Html.join(squares.map(square => key_turn(square, turn))).xml()
+  expect crossed_texts(block, svg) == []
+
+  // A seam covers 4.5 hundredths of a square, and a digit has at least 2 blank on either side.
+  for at, it in lettering.all(svg) {
+    (left, top) = (F64(squares[at].x * 100), F64(squares[at].y * 100))
+    expect left + 3.0 <= it.left and it.right <= left + 97.0
+    expect top + 4.5 <= it.top and it.bottom <= top + 95.5
+  }
 }
