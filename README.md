@@ -100,7 +100,8 @@ and two rare ones:
 - That no piece overlaps another, the hollow or the hoofprints, and that the key is clear of all those
   and the river. Its squares are at least 6 mm wide, and a scattered piece's turn has 2.5 mm type or more.
 - That no text on either page overlaps other text or comes within 10 mm of an edge, even with the longest
-  number. That goes by a table of the letters' widths in those two fonts (src/lettering.tests).
+  number. That goes by a table of the letters' widths in those two fonts (src/lettering.tests). A turn in
+  the key is clear of the buffalo and the seams, on any square.
 - That following the sentences of `explain` pencils in the whole answer, and that its table agrees.
 - That gray pencil has a contrast of at least 4.5 to 1 on the darkest wash.
 

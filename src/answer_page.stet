@@ -2,7 +2,7 @@
 import markup
 import random
 import ./figure
-import ./grid { Square }
+import ./grid { Square, Squares }
 import ./maker { Made }
 import ./page
 import ./paint { unit }
@@ -40,9 +40,16 @@ fn scene(made: Made, scatter: Scatter, size: Int, edit rng: random.Rng) -> Html 
   Html.join(parts)
 }
 
-fn key_turn(square: Square, turn: Int) -> Html {
+// Two digits nearly fill a square, so they lean away from the buffalo, which may clip its edge.
+fn key_turn(buffalo: Squares, square: Square, turn: Int) -> Html {
+  var x = square.x * unit + unit / 2
+  if turn + 1 >= 10 {
+    if buffalo.has(square.next(:left)) { x += 6 }
+    if buffalo.has(square.next(:right)) { x -= 6 }
+  }
+
   """
-    <text x="{square.x * unit + unit / 2}" y="{square.y * unit + 72}" font-size="64" text-anchor="middle" fill="#1f3f66">{turn + 1}</text>
+    <text x="{x}" y="{square.y * unit + 72}" font-size="64" text-anchor="middle" fill="#1f3f66">{turn + 1}</text>
     """
 }
 
@@ -53,7 +60,7 @@ fn key(made: Made) -> Html {
   for turn, piece in made.mold.pieces {
     seams.push("""
       <path class="seam" d="{paint.outline(piece, 0, 0)}" fill="none" stroke="#3a2a22" stroke-width="9" stroke-linejoin="round"/>
-      {key_turn(puzzle.thumbprints[turn].square, turn)}
+      {key_turn(puzzle.buffalo, puzzle.thumbprints[turn].square, turn)}
 
       """)
   }

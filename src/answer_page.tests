@@ -1,4 +1,3 @@
-import ./grid { Squares }
 import ./lettering
 import ./maker { Order }
 import ./poses { Block, Pose }
@@ -162,7 +161,7 @@ test "so is a turn on any square of clay, and it keeps inside the seams" {
   block = Block { ..sample.block, is_mirrored: each(false, true) }
   turn = each(8, 19)
   squares = block.clay().list()
-  svg = Html.join(squares.map(square => key_turn(square, turn))).xml()
+  svg = Html.join(squares.map(square => key_turn(block.buffalo(), square, turn))).xml()
   expect crossed_texts(block, svg) == []
 
   // A seam covers 4.5 hundredths of a square, and a digit has at least 2 blank on either side.
