@@ -7,7 +7,8 @@ None.
 1. The printed answer works: every piece has its thumbprint's size, is in one piece, and slides out on
    its turn without striking the buffalo or a piece that's still waiting.
 2. No other set of seams works.
-3. I never have to guess, and the grade tells me the hardest reasoning that I'll need.
+3. I never have to guess, and the grade tells me the hardest reasoning that I'll need. Easy reasoning
+   counts only the way from the thumbprint, and not what a piece must spend to join itself up.
 4. A horn always hooks over a square that can only go sideways, and the clay under the belly always has
    to wait for another piece.
 5. The pages show the real puzzle: the puzzle page gives no seam away, and on the answer page the pieces

@@ -36,9 +36,15 @@ complaint about a mark has it too. If that isn't the name on your page, give its
 
 | Grade | The hardest reasoning that it needs |
 |-|-|
-| easy | Which piece can get to a square, given sizes, arrows, the buffalo and the turns |
+| easy | Which piece can get to a square, counting only the way from its thumbprint, given sizes, arrows, the buffalo and the turns |
 | medium | A square that a piece can't be finished without, or clay that only later pieces can get |
 | hard | Comparing the last four or fewer shapes of one piece, to see which leave the others room, and no square that none of them can get |
+
+Easy reasoning counts only the way from the thumbprint: a piece can get a square if it has enough squares
+left to reach it from there. Counting what a piece must spend to join itself up is beyond easy. Such
+counting can stand in for the medium reasoning on some puzzles, and they're still medium. On No. 6, medium,
+resting, the 9th piece needs its last two squares to join E2 to C3, so it can't get F2 or E4, and the easy
+steps then finish the puzzle.
 
 ## What's proved, checked and tested
 

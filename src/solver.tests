@@ -1,3 +1,4 @@
+import ./maker { Order }
 import ./model
 import ./samples
 
@@ -42,6 +43,23 @@ test "every step is true of every answer, so a puzzle that's solved has just one
   // The sample has to exercise every reason, and both kinds of puzzle.
   expect used == Set.of(Reason.all)
   expect 50 < solved < 950
+}
+
+test "easy reasoning doesn't count what a piece must spend to join itself up" {
+  set_time_limit(120s)
+  puzzle = maker.make(Order { number: 6, grade: :medium, pose: :resting }).mold.puzzle
+  var sheet = solve(puzzle, :easy).sheet
+
+  // The 9th piece needs its last two squares to join E2 to C3, yet F2 and E4 are still open to it.
+  held = sheet.held[8].list().map(square => square.name())
+  expect held.has("E2") and held.has("C3") and held.size == puzzle.thumbprints[8].size - 2
+  loses = Squares.of([Square { x: 5, y: 1 }, Square { x: 4, y: 3 }])
+  expect sheet.open(8).covers(loses)
+
+  // Ruling them out stands in for the medium reasoning.
+  sheet.apply(Step { reason: :too_far, turn: 8, takes: Squares(), loses })
+  while next_step(puzzle, sheet, :easy) is some(step) { sheet.apply(step) }
+  expect sheet.doubts() == 0
 }
 
 // How much a reason asks of a person: sizes and arrows, the turns, and then the two harder grades.
