@@ -91,12 +91,13 @@ and two rare ones:
   `explain` from the ones before it, by the reason that it gives. It also follows 1,000 small molds.
 - That following hints finishes the puzzle, from a blank page or from scattered right marks, and that
   the count of squares to go is right.
-- That every reply of `hint`, and every complaint about a mark, names the puzzle as its page does.
-  A refused mark is quoted as it was typed, on one line, with its line breaks escaped.
 - That the same model can follow each hint as it's printed, can't without any one of its earlier steps,
   and lists the same shapes and verdicts.
+- That every reply of `hint`, and every complaint about a mark, names the puzzle as its page does.
+  A refused mark is quoted as it was typed, on one line, with its line breaks escaped.
 - That a harder reason is only used when the simpler ones are stuck, and that a page names all the medium
-  and hard reasoning that its grade may need, and none that's harder.
+  and hard reasoning that its grade may need, and none that's harder. slow/hard_page.sh, which is run by
+  hand, tries a hard puzzle that sticks without the medium reasoning.
 - That a horn hooks over a square that can only go sideways.
 - That the pages show the puzzle and its answer: the clay, the thumbprints, the letters and numbers
   around the grid and the key, the key's seams and turns, and the squares that the buffalo and its hollow
