@@ -11,30 +11,46 @@ test "unless a pose is chosen, the numbers go through four of them" (number: Num
     == ["standing", "walking", "resting", "sleeping"][number % 4]
 }
 
+const easy_walkthrough: Str = embed "walkthroughs/3-easy-sleeping.txt"
+const hard_walkthrough: Str = embed "walkthroughs/1-hard-curled.txt"
+
 test "explain gives the reasoning and then the answer" with scenarios {
+  set_time_limit(120s)
   with_tool(() => {
-    result = run_command("explain 3")
-    expect result.exit_code == 0 and result.stderr == ""
-    expect result.stdout.starts_with("Let the Buffalo Go · No. 3 · easy · sleeping\n")
-    expect result.stdout.contains("piece can get") and result.stdout.contains("  A  B  C")
-    expect run_command("explain 3 --grade easy --pose sleeping") == result
+    for (options, stdout) in [
+      ("3", easy_walkthrough),
+      ("3 --grade easy --pose sleeping", easy_walkthrough),
+      ("1 --grade hard --pose curled", hard_walkthrough),
+    ] {
+      expect run_command("explain {options}") == CommandResult { stdout }
+    }
   })
 }
 
 test "make saves the pages of consecutive puzzles, and names them" with scenarios {
+  set_time_limit(120s)
   with_tool(() => {
     names = [
+      "buffalo-2-easy-resting.svg", "buffalo-2-easy-resting-answer.svg",
       "buffalo-3-easy-sleeping.svg", "buffalo-3-easy-sleeping-answer.svg",
       "buffalo-4-easy-standing.svg", "buffalo-4-easy-standing-answer.svg",
+      "buffalo-5-easy-walking.svg", "buffalo-5-easy-walking-answer.svg",
     ]
-    expect run_command("make new/out -n 3 -c 2")
+    expect run_command("make new/pages -n 2 -c 4")
       == CommandResult { stdout: names.join("\n") + "\n" }
     for name in names {
-      expect read_file("new/out/{name}") is some(svg) and svg.ends_with("</svg>\n")
+      expect read_file("new/pages/{name}") is some(svg) and svg.ends_with("</svg>\n")
     }
 
     expect run_command("make again -n 3 -p sleeping").exit_code == 0
-    expect read_file("again/{names[0]}") == read_file("new/out/{names[0]}")
+    expect read_file("again/{names[2]}") == read_file("new/pages/{names[2]}")
+  })
+}
+
+test "make refuses to count past the largest number" with scenarios {
+  with_tool(() => {
+    result = run_command("make pages -n 9223372036854775807 -c 2")
+    expect result.exit_code == 2 and result.stdout == "" and result.stderr.contains("too large")
   })
 }
 
@@ -72,7 +88,6 @@ test "a wrong command line is refused" with scenarios {
     "hint 1 -g fiendish",
     "make",
     "make out -c 0",
-    "make out -n 9223372036854775807 -c 2",
   )
   with_tool(() => {
     result = run_command(arguments)
@@ -115,6 +130,40 @@ test "hint says when every seam is right" with scenarios {
   expect_hint(
     "1 --pose standing {seams}{each("", " --nudge")}",
     "No. 1 · easy · standing\nEvery seam is right. Let the buffalo go!",
+  )
+}
+
+test "a thumbprint counts as marked, even for a nudge" with scenarios {
+  seams = "1:G1,H1,I1,J1 2:J5,K5,K6,J7,K7,K8 3:I9,J9,K9,I10,J10,K10"
+    + " 4:A10,B10,C10,D10,F10,G10,H10 5:I2,J2,K2,K3 6:A1,A2,B2,A3 7:A5,A6,A7,A8,A9 8:F9,G9,H9"
+    + " 9:E7,F7,E8,F8,E9 10:C1,D1,E1 11:D8,D9 12:G2,H2,H3"
+  expect_hint(
+    "3 --nudge {seams}",
+    "No. 3 · easy · sleeping\nEvery seam is right. Let the buffalo go!",
+  )
+}
+
+test "a mark's numbers may have leading zeros" with scenarios {
+  expect_hint(
+    "1 -p standing 015:F04 01:H01-J1",
+    "No. 1 · easy · standing\nRight so far. Squares to go: 60.\nOnly the 9th piece can get C2.",
+  )
+}
+
+test "a hint can rest on clay that only later pieces can get" with scenarios {
+  set_time_limit(120s)
+  pencilled = "1:H10,I10,J10,K10,L10,K11 2:L1,L2,L3 3:G8,G9,H9,G10,G11,H11,I11 4:J1,K1"
+    + " 5:A8,A9,B9,C9 6:D10,E10,F10,C11,D11,E11,F11 7:L5,L6,L7,L9 8:J3 9:J4,J5,K5,K6 10:F8,D9,F9"
+    + " 11:A10,B10,C10 12:A1,C1,A2,C2,A3,A4,A5,A6 13:H3,F4,G4,H4,I4 14:E1,F1,G1,D2,E2"
+    + " 15:B4,C5,B6,C6,B7,B8 16:I9,J9"
+  expect_hint(
+    "570 -g medium {pencilled}",
+    """
+      No. 570 · medium · resting
+      Right so far. Squares to go: 7.
+      The 8th piece can't have I3, or it would strike clay that only later pieces can get.
+      Only the 13th piece can get I3.
+      """,
   )
 }
 
