@@ -126,7 +126,7 @@ test "the page shows the answer, and nothing on it is drawn over a piece" {
 }
 
 test "so does the page of each grade and pose, and the most crowded one" {
-  expect_faithful(samples.all[each(0..samples.all.size)].made())
+  expect_faithful(samples.each_one().made())
 }
 
 test "and so does the page of any number" (number: maker.Number, pose: Pose) {
@@ -157,7 +157,7 @@ test "a turn of two digits in the key is clear of the muzzle beside it" {
 }
 
 test "so is a turn on any square of clay, and it keeps inside the seams" {
-  sample = samples.all[each(0..samples.all.size)].made()
+  sample = samples.each_one().made()
   block = Block { ..sample.block, is_mirrored: each(false, true) }
   turn = each(8, 19)
   squares = block.clay().list()

@@ -2,7 +2,7 @@ import random
 import ./samples
 
 test "each square, marked for each piece, is called wrong just if the piece doesn't have it" {
-  made = samples.all[each(0, 12)].made()
+  made = each(samples.named(1, :easy, :standing), samples.most_crowded()).made()
   nothing = List.filled(made.mold.pieces.size, Squares())
   for turn, piece in made.mold.pieces {
     for square in made.mold.puzzle.clay.list() {
@@ -41,13 +41,13 @@ fn follow_hints(made: Made, take marked: List<Squares>) -> List<Step> {
 }
 
 test "following hints from a blank page finishes the puzzle" {
-  made = samples.all[each(0..samples.all.size)].made()
+  made = samples.each_one().made()
   taken = follow_hints(made, List.filled(made.mold.pieces.size, Squares()))
   expect made.working.steps.first_where(step => not step.takes.is_empty()) == taken[0]
 }
 
 test "so it does from right marks that are dotted about" {
-  sample = samples.all[each(0..samples.all.size)]
+  sample = samples.each_one()
   made = sample.made()
   var rng = random.new(sample.order.number)
   for share in [0.05, 0.1, 0.2, 0.4, 0.8] {

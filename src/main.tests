@@ -57,12 +57,11 @@ test "make refuses to count past the largest number" with scenarios {
 test "the number, grade and pose that were asked for decide both pages and the walkthrough"
     with scenarios {
   set_time_limit(120s)
-  order = Order { number: 1, grade: :medium, pose: :resting }
-  made = (samples.all.first_where(it => it.order == order) else panic("no such sample")).made()
+  made = samples.named(1, :medium, :resting).made()
   with_tool(() => {
     expect run_command("make out -n 1 -g medium -p resting").exit_code == 0
     expect read_file("out/buffalo-1-medium-resting.svg")
-      == puzzle_page.draw(order, made.block, made.mold.puzzle)
+      == puzzle_page.draw(made.order, made.block, made.mold.puzzle)
     expect read_file("out/buffalo-1-medium-resting-answer.svg") == answer_page.draw(made)
     expect run_command("explain 1 -g medium -p resting").stdout == words.walkthrough(made)
   })

@@ -43,7 +43,7 @@ fn expect_sound(made: Made) {
 
 test "a puzzle is as first printed, has one answer, needs its grade, and makes the belly wait" {
   set_time_limit(480s)
-  sample = samples.all[each(0..samples.all.size)]
+  sample = samples.each_one()
   made = make(sample.order)
   expect made.block == sample.block()
   expect made.mold == sample.mold()
@@ -56,7 +56,11 @@ test "any number makes a sound puzzle" (number: Number, pose: Pose) {
 }
 
 test "a puzzle can't be passed off as another grade or pose" {
-  sample = samples.all[each(0, 5, 10)]
+  sample = each(
+    samples.named(1, :easy, :standing),
+    samples.named(1, :medium, :walking),
+    samples.named(1, :hard, :resting),
+  )
   order = Order { ..sample.order, grade: each(Grade.all), pose: each(Pose.all) }
   expect (Made.of(order, sample.block(), sample.mold()) is not none) == (order == sample.order)
 
@@ -66,7 +70,7 @@ test "a puzzle can't be passed off as another grade or pose" {
 
 test "a small change that lets in a second answer is refused" {
   set_time_limit(120s)
-  sample = samples.all[0]
+  sample = samples.named(1, :easy, :standing)
   var rng = random.new(0), accepted = 0, ambiguous = 0
   for _ in 0..100 {
     mold = changed(sample.mold(), recipe_for(:easy), edit rng) else continue

@@ -1,7 +1,7 @@
 import ./samples
 
-// No. 1, easy, standing, which has 15 pieces on a grid from A1 to L10.
-fn sample_puzzle() -> Puzzle { samples.all[0].mold().puzzle }
+// It has 15 pieces on a grid from A1 to L10.
+fn sample_puzzle() -> Puzzle { samples.named(1, :easy, :standing).mold().puzzle }
 
 // Lists each piece that has marks, with its squares.
 fn pencilled(marks: [Text]) -> Text {

@@ -12,7 +12,7 @@ fn renumbered(sample: Sample, number: Number) -> Made {
 }
 
 test "in DejaVu Serif, the rules and the longest hint command end 10 mm from the edge" {
-  made = renumbered(samples.all[7], Int.max_value())
+  made = renumbered(samples.named(1, :medium, :sleeping), Int.max_value())
   start = each(
     "Each piece is joined",
     "On its turn",
@@ -42,7 +42,7 @@ fn expect_clear_text(made: Made) {
 
 test "no text on either page overlaps another, or comes within 10 mm of an edge" {
   // All digits are equally wide, so no number is longer than the largest.
-  expect_clear_text(renumbered(samples.all[each(0..samples.all.size)], each(0, Int.max_value())))
+  expect_clear_text(renumbered(samples.each_one(), each(0, Int.max_value())))
 }
 
 test "nor does it for any number" (number: Number, pose: Pose) {

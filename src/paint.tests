@@ -61,7 +61,7 @@ test "no square is painted more strongly than that" (seed: Int) {
 }
 
 test "pencil shows on every square of a real page, in the colors that are written there" {
-  sample = samples.all[each(0..samples.all.size)]
+  sample = samples.each_one()
   puzzle = sample.mold().puzzle
   svg = puzzle_page.draw(sample.order, sample.block(), puzzle)
   squares = reading.after_each(svg, "class=\"wash\"")

@@ -38,9 +38,7 @@ test "the page shows just the puzzle's clay and thumbprints" {
   expect_faithful(maker.make(Order { number: 2, grade: :easy, pose: each(Pose.all) }))
 }
 
-test "so does the page of each grade and pose" {
-  expect_faithful(samples.all[each(0..samples.all.size)].made())
-}
+test "so does the page of each grade and pose" { expect_faithful(samples.each_one().made()) }
 
 fn rules_of(made: Made) -> Text {
   svg = draw(made.order, made.block, made.mold.puzzle)
@@ -49,11 +47,12 @@ fn rules_of(made: Made) -> Text {
 }
 
 test "a hard page says to look for a square that no piece can get" {
-  expect rules_of(samples.all[8].made()).contains("a square that no piece can get")
+  expect rules_of(samples.named(1, :hard, :standing).made())
+    .contains("a square that no piece can get")
 }
 
 test "a medium page says to look for clay that only later pieces can get" {
-  made = samples.all[13].made()
+  made = samples.with_later_clay().made()
   expect made.working.steps.any(step => step.reason is :behind_later_clay)
   expect rules_of(made).contains("only later pieces can get")
 }
@@ -70,7 +69,7 @@ fn hints_for(reason: Reason) -> List<Text> {
 }
 
 test "a page names all the reasoning that its grade may need, and none that's harder" {
-  made = samples.all[each(0..samples.all.size)].made()
+  made = samples.each_one().made()
   rules_text = rules_of(made)
   for reason in Reason.all {
     for hint in hints_for(reason) {
@@ -80,7 +79,7 @@ test "a page names all the reasoning that its grade may need, and none that's ha
 }
 
 test "a page gives its own hint command, and a sample mark that gives nothing away" {
-  made = samples.all[each(0..samples.all.size)].made()
+  made = samples.each_one().made()
   Order { number, grade, pose } = made.order
   svg = draw(made.order, made.block, made.mold.puzzle)
   [(_, command), (_, example)] =
@@ -93,7 +92,7 @@ test "a page gives its own hint command, and a sample mark that gives nothing aw
 }
 
 test "the lines below the grid are clear of it, of each other and of the sheet's edge" {
-  made = samples.all[each(0..samples.all.size)].made()
+  made = samples.each_one().made()
   svg = draw(made.order, made.block, made.mold.puzzle)
   mold = group(svg, "id=\"mold\"")
   var floor = reading.translation(mold).1 + reading.square_size(mold) * made.block.height + 40

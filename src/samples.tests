@@ -4,8 +4,9 @@ import random
 import ./grid { Square, Squares }
 import ./maker { Made, Order }
 import ./model
-import ./poses { Block }
+import ./poses { Block, Pose }
 import ./puzzle { Mold }
+import ./solver { Grade }
 
 // The arrows and the picture are as `model.read_mold` reads them.
 pub data Sample { order: Order, is_mirrored: Bool, arrows: Text, picture: Text }
@@ -33,8 +34,25 @@ pub fn right_marks(pieces: [Squares], share: F64, edit rng: random.Rng) -> List<
   pieces.map(piece => Squares.of(piece.list().filter(_ => rng.chance(share))))
 }
 
-// No. 1 of each grade and pose, and some rare ones.
-pub const all: List<Sample> = [
+fn for_order(order: Order) -> Sample {
+  all.first_where(sample => sample.order == order) else panic("{order} has no sample")
+}
+
+pub fn named(number: Int, grade: Grade, pose: Pose) -> Sample {
+  for_order(Order { number, grade, pose })
+}
+
+// Runs the test once for each sample. It chooses among their orders, so a failure names its puzzle.
+pub fn each_one() -> Sample { for_order(each(all.map(sample => sample.order))) }
+
+// The most crowded answer page that has been found.
+pub fn most_crowded() -> Sample { named(1041, :hard, :standing) }
+
+// A medium one that needs the clay that only later pieces can get.
+pub fn with_later_clay() -> Sample { named(570, :medium, :resting) }
+
+// No. 1 of each grade and pose, and the two rare ones above, in any order.
+const all: List<Sample> = [
   Sample {
     order: Order { number: 1, grade: :easy, pose: :standing },
     is_mirrored: false,
@@ -244,7 +262,6 @@ pub const all: List<Sample> = [
       bbbbbEeddnnh
       """,
   },
-  // The most crowded answer page that has been found.
   Sample {
     order: Order { number: 1041, grade: :hard, pose: :standing },
     is_mirrored: false,
@@ -263,7 +280,6 @@ pub const all: List<Sample> = [
       EOooocacddddd
       """,
   },
-  // A medium one that needs the clay that only later pieces can get.
   Sample {
     order: Order { number: 570, grade: :medium, pose: :resting },
     is_mirrored: false,
@@ -282,7 +298,6 @@ pub const all: List<Sample> = [
       KFffffcccCaA
       """,
   },
-  // The curled pose came later.
   Sample {
     order: Order { number: 1, grade: :easy, pose: :curled },
     is_mirrored: true,

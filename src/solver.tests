@@ -71,7 +71,7 @@ table effort(reason: Reason) -> Int {
 }
 
 test "a reason is only used when all the simpler ones are stuck" {
-  puzzle = samples.all[each(0..samples.all.size)].mold().puzzle
+  puzzle = samples.each_one().mold().puzzle
   var sheet = Sheet(puzzle)
   for step in solve(puzzle, :hard).steps {
     for simpler in Reason.all.filter(reason => effort(reason) < effort(step.reason)) {

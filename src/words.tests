@@ -61,7 +61,7 @@ fn read_sentence(sentence: Str) -> (Int, Squares, Squares) {
 const punctuation = ascii_set(",.")
 
 test "following a walkthrough pencils in the whole answer, and its table agrees" {
-  sample = samples.all[each(0..samples.all.size)]
+  sample = samples.each_one()
   made = sample.made()
   text = walkthrough(made)
   [title, _, reasoning, _, answer] = text.split_text("\n\n").list() else panic("a part is missing")
@@ -93,13 +93,13 @@ test "following a walkthrough pencils in the whole answer, and its table agrees"
 
 test "a sentence gives the whole of its reason" {
   // The piece also holds C2, which isn't joined on yet, and which could grow into D2.
-  expect walkthrough(samples.all[0].made())
+  expect walkthrough(samples.named(1, :easy, :standing).made())
     .contains("From its thumbprint, the 9th piece can only grow into C1.")
 }
 
 test "so does one that drops a shape for stranding a square" {
   // Both of the piece's shapes leave each other piece room, but the one with L4 strands a square.
-  expect walkthrough(samples.all[8].made())
+  expect walkthrough(samples.named(1, :hard, :standing).made())
     .contains("the others room, and no square out of their reach, all have L5, and none has L4.")
 }
 
@@ -151,7 +151,7 @@ fn leaps(take paper: Paper, sentences: [Text]) -> List<Text> {
 }
 
 test "each sentence follows from the ones before it, by the reason that it gives" {
-  made = samples.all[each(0..samples.all.size)].made()
+  made = samples.each_one().made()
   expect leaps(Paper(made.mold.puzzle), made.working.steps.filter_map(step => describe(step))) == []
 }
 
@@ -227,7 +227,7 @@ fn follow_hints(puzzle: Puzzle, grade: Grade, take marked: List<Squares>) -> Lis
 
 test "a hint has no step to take on trust, and none to spare" {
   set_time_limit(120s)
-  sample = samples.all[each(0..samples.all.size)]
+  sample = samples.each_one()
   mold = sample.mold()
   var rng = random.new(sample.order.number)
   marked = samples.right_marks(mold.pieces, each(0.0, 0.2), edit rng)
@@ -253,13 +253,13 @@ test "nor has it in small molds, whose hints use all but the rarest kind of sent
 }
 
 test "nor when it needs clay that only later pieces can get" {
-  puzzle = samples.all[13].mold().puzzle
+  puzzle = samples.with_later_clay().mold().puzzle
   hints = follow_hints(puzzle, :medium, List.filled(puzzle.thumbprints.size, Squares()))
   expect hints.any(hint => hint.lead_up.any(line => line.step.reason is :behind_later_clay))
 }
 
 test "shapes are listed under an earlier step too" {
-  puzzle = samples.all[9].mold().puzzle
+  puzzle = samples.named(1, :hard, :walking).mold().puzzle
   hints = follow_hints(puzzle, :hard, List.filled(puzzle.thumbprints.size, Squares()))
   expect hints.any(hint => hint.lead_up.any(line => not line.shapes.is_empty()))
 }
