@@ -68,7 +68,7 @@ fn key(made: Made) -> Html {
   """
     {page.labels(made.block, 48)}<path d="{paint.outline(puzzle.clay, 0, 0)}" fill="#f8e9c4" fill-rule="evenodd"/>
     <path d="{paint.rulings(puzzle.clay)}" stroke="#d9bd85" stroke-width="3"/>
-    {figure.buffalo(made.block, page.clay_for(made.order))}{seams}
+    {figure.buffalo(made.block, page.color_for(made.order))}{seams}
     """
 }
 
@@ -103,7 +103,7 @@ pub fn draw(made: Made) -> Text {
   }
 
   hoofprints = river.hoofprints(gate, y + (bottom + unit / 3) * size / unit, size)
-  water = river.water(page.clay_for(made.order), edit rng)
+  water = river.water(page.color_for(made.order), edit rng)
   facing = if is_mirrored { "translate({page.width} 0) scale(-1 1)" } else { "scale(1)" }
 
   key_left = if is_mirrored { ground.left + key_margin } else { ground.right - key_width }

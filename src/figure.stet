@@ -13,11 +13,11 @@ const face: Html = embed "../art/face.svg"
 const open_eyes: Html = embed "../art/open_eyes.svg"
 const shut_eyes: Html = embed "../art/shut_eyes.svg"
 
-// `far` is for the legs on the far side.
-pub table Clay | near: Literal | far: Literal {
-  terracotta   | "#b0633d"     | "#86462c"
-  river_gray   | "#6f7378"     | "#4e5157"
-  umber        | "#83604a"     | "#5f4334"
+// The buffalo's color. `far` is for the legs on the far side.
+pub table Color | near: Literal | far: Literal {
+  terracotta    | "#b0633d"     | "#86462c"
+  river_gray    | "#6f7378"     | "#4e5157"
+  umber         | "#83604a"     | "#5f4334"
 }
 
 fn drawing(pose: Pose) -> Html {
@@ -30,9 +30,9 @@ fn drawing(pose: Pose) -> Html {
   }
 }
 
-fn in_clay(parts: Html, clay: Clay) -> Html {
+fn colored(parts: Html, color: Color) -> Html {
   """
-    <g fill="{clay.near}" color="{clay.far}" stroke="#3a2a22" stroke-width="5" stroke-linejoin="round" stroke-linecap="round">
+    <g fill="{color.near}" color="{color.far}" stroke="#3a2a22" stroke-width="5" stroke-linejoin="round" stroke-linecap="round">
     {parts}</g>
 
     """
@@ -48,18 +48,18 @@ fn placement(block: Block) -> Text {
   }
 }
 
-pub fn buffalo(block: Block, clay: Clay) -> Html {
-  "<g transform='{placement(block)}' filter='url(#clay)'>{in_clay(drawing(block.pose), clay)}</g>\n"
+pub fn buffalo(block: Block, color: Color) -> Html {
+  "<g transform='{placement(block)}' filter='url(#clay)'>{colored(drawing(block.pose), color)}</g>\n"
 }
 
 // The dent that the buffalo leaves behind.
 pub fn hollow(block: Block) -> Html {
-  "<g class='impression' filter='url(#hollow)'><g transform='{placement(block)}'>{in_clay(drawing(block.pose), :umber)}</g></g>\n"
+  "<g class='impression' filter='url(#hollow)'><g transform='{placement(block)}'>{colored(drawing(block.pose), :umber)}</g></g>\n"
 }
 
 // The head alone, five squares wide, for a buffalo that's up to its chin in the river.
-pub fn head(clay: Clay) -> Html {
-  "<g filter='url(#clay)'>{in_clay("{face}{shut_eyes}", clay)}</g>\n"
+pub fn head(color: Color) -> Html {
+  "<g filter='url(#clay)'>{colored("{face}{shut_eyes}", color)}</g>\n"
 }
 
 test "a mirrored drawing covers the same columns, from the other side" {

@@ -16,8 +16,8 @@ test "the curled buffalo covers a third or more of its own squares, and a tenth 
 }
 
 test "the curled buffalo has its eyes shut, in each color" {
-  clay = each(Clay.all)
-  svg = buffalo(curled_block(false), clay).text()
+  color = each(Color.all)
+  svg = buffalo(curled_block(false), color).text()
   expect svg.contains(shut_eyes.text()) and not svg.contains(open_eyes.text())
-  expect svg.contains("fill=\"{clay.near}\"")
+  expect svg.contains("fill=\"{color.near}\"")
 }

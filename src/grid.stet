@@ -74,12 +74,12 @@ pub fn Squares.rectangle(width: Int, height: Int) -> Squares {
   set
 }
 
-// The squares that hold one of `marks` in a picture with a line for each row.
-pub fn Squares.marked(picture: Str, marks: Str) -> Squares {
+// The squares that hold one of `symbols` in a picture with a line for each row.
+pub fn Squares.from_picture(picture: Str, symbols: Str) -> Squares {
   var set = Squares()
   for y, line in picture.lines() {
-    for x, mark in line.bytes {
-      if marks.bytes.has(mark) { set.add(Square { x, y }) }
+    for x, symbol in line.bytes {
+      if symbols.bytes.has(symbol) { set.add(Square { x, y }) }
     }
   }
 

@@ -2,7 +2,7 @@ type Line = Int where 0 <= it < side
 
 fn squares_at(places: [(Line, Line)]) -> List<Square> { places.map(((x, y)) => Square { x, y }) }
 
-fn picture(text: Str) -> Squares { Squares.marked(text, "#") }
+fn picture(text: Str) -> Squares { Squares.from_picture(text, "#") }
 
 expect Square { x: 2, y: 3 }.name() == "C4"
 expect Squares.rectangle(3, 2) == picture("###\n###")

@@ -15,13 +15,13 @@ import ./words
 data Options { command: Command }
 
 type Command =
-  | make(Make)        // save puzzles and their answers as SVG pages
-  | explain(Explain)  // print the reasoning that solves a puzzle, step by step
-  | hint(Hint)        // check what you've pencilled, and give one hint
+  | make(MakeOptions)        // save puzzles and their answers as SVG pages
+  | explain(ExplainOptions)  // print the reasoning that solves a puzzle, step by step
+  | hint(HintOptions)        // check what you've pencilled, and give one hint
 
 type Count = Int where it >= 1
 
-data Make {
+data MakeOptions {
   folder: cli.File,      // where to save the pages
   number: Number?,       // the first puzzle's number (random by default)
   count: Count = 1,      // how many puzzles to make, with consecutive numbers
@@ -33,13 +33,13 @@ data Make {
 
 const largest_random_number = 999_999
 
-data Explain {
+data ExplainOptions {
   number: Number,        // the number on the puzzle's page
   grade: Grade = :easy,  // the grade on its page
   pose: Pose?,           // the pose on its page, if you chose one
 }
 
-data Hint {
+data HintOptions {
   number: Number,        // the number on the puzzle's page
   marks: List<Text>,     // a piece's turn and its squares: 2:A1-D1,A9 is A1 to D1, and A9
   grade: Grade = :easy,  // the grade on its page
@@ -49,7 +49,7 @@ data Hint {
 
 Options is cli.Cli { command as "COMMAND" }
 
-Make is cli.Cli {
+MakeOptions is cli.Cli {
   folder as "FOLDER",
   number as "-n --number",
   count as "-c --count",
@@ -57,11 +57,11 @@ Make is cli.Cli {
   pose as "-p --pose"
 }
 
-Explain is cli.Cli {
+ExplainOptions is cli.Cli {
   number as "NUMBER", grade as "-g --grade", pose as "-p --pose"
 }
 
-Hint is cli.Cli {
+HintOptions is cli.Cli {
   number as "NUMBER", marks as "MARK", grade as "-g --grade", pose as "-p --pose"
 }
 
@@ -75,7 +75,7 @@ fn save_page(folder: Path, name: Str, svg: Str) {
   io.write_stdout("{name}\n")
 }
 
-fn make(options: Make) {
+fn make(options: MakeOptions) {
   folder = options.folder.path()
   io.make_folders(folder)
   first = options.number else Random.below(largest_random_number + 1)
@@ -88,7 +88,7 @@ fn make(options: Make) {
   }
 }
 
-fn explain(options: Explain) {
+fn explain(options: ExplainOptions) {
   made = maker.make(order_for(options.number, options.grade, options.pose))
   io.write_stdout(words.walkthrough(made))
 }
@@ -96,7 +96,7 @@ fn explain(options: Explain) {
 // A mark that doesn't fit the puzzle of this order.
 data Refusal { order: Order, bad: BadMark }
 
-fn give_hint(options: Hint) {
+fn give_hint(options: HintOptions) {
   made = maker.make(order_for(options.number, options.grade, options.pose))
   marked = marks.read(made.mold.puzzle, options.marks) catch bad {
     fail Refusal { order: made.order, bad }

@@ -13,13 +13,13 @@ pub type Number = Int where it >= 0
 // All that decides which puzzle is made.
 pub data Order { number: Number, grade: Grade, pose: Pose }
 
-// `hard_steps` is how often the grade's own kind of reasoning has to be needed.
-data Recipe { margin: Margin, largest_piece: Int, hard_steps: Int }
+// `own_steps` is how often the grade's own kind of reasoning has to be needed.
+data Recipe { margin: Margin, largest_piece: Int, own_steps: Int }
 
 table recipe_for(grade: Grade) -> Recipe {
-  :easy   => Recipe { margin: Margin { columns: 2, rows: 2 }, largest_piece: 8, hard_steps: 0 }
-  :medium => Recipe { margin: Margin { columns: 2, rows: 3 }, largest_piece: 9, hard_steps: 3 }
-  :hard   => Recipe { margin: Margin { columns: 3, rows: 3 }, largest_piece: 11, hard_steps: 3 }
+  :easy   => Recipe { margin: Margin { columns: 2, rows: 2 }, largest_piece: 8, own_steps: 0 }
+  :medium => Recipe { margin: Margin { columns: 2, rows: 3 }, largest_piece: 9, own_steps: 3 }
+  :hard   => Recipe { margin: Margin { columns: 3, rows: 3 }, largest_piece: 11, own_steps: 3 }
 }
 
 const smallest_piece = 3
@@ -153,9 +153,9 @@ fn hasty_squares(block: Block, mold: Mold) -> Int {
 
 // How far this is from being a puzzle of the grade. It's 0 for one that's ready to print.
 fn shortfall(block: Block, mold: Mold, working: Working, grade: Grade) -> Int {
-  own_steps = working.steps.count(step => step.reason.grade == grade)
+  by_grade = working.steps.count(step => step.reason.grade == grade)
   by_turns = working.steps.count(step => step.reason is :strikes_waiting | :in_the_way)
-  missing = max(recipe_for(grade).hard_steps - own_steps, 0) + max(turn_steps - by_turns, 0)
+  missing = max(recipe_for(grade).own_steps - by_grade, 0) + max(turn_steps - by_turns, 0)
   working.sheet.doubts() + 4 * missing + 8 * hasty_squares(block, mold)
 }
 
@@ -163,7 +163,7 @@ fn shortfall(block: Block, mold: Mold, working: Working, grade: Grade) -> Int {
 fn refine(order: Order, block: Block, start: Mold, edit rng: random.Rng) -> Made? {
   claim if result is some(made) { made.order == order }
 
-  var mold = start, best = Int.max_value()
+  var mold = start, mold_score = Int.max_value()
   for _ in 0..changes_per_attempt {
     tried = changed(mold, recipe_for(order.grade), edit rng) else continue
     working = solver.solve(tried.puzzle, order.grade)
@@ -172,9 +172,9 @@ fn refine(order: Order, block: Block, start: Mold, edit rng: random.Rng) -> Made
       return Made.of(order, block, tried) else panic("an unfit puzzle was made")
     }
 
-    if score <= best or (score - best <= 4 and rng.below(8) == 0) {
+    if score <= mold_score or (score - mold_score <= 4 and rng.below(8) == 0) {
       mold = tried
-      best = score
+      mold_score = score
     }
   }
 

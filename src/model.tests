@@ -10,15 +10,15 @@ pub fn read_mold(picture: Str, arrows: Str) -> (Puzzle, List<Squares>) {
   var thumbprints = List<Thumbprint>(), pieces = List<Squares>()
   for turn, arrow in arrows.bytes {
     capital = "{Char(u8('A' + turn))}"
-    piece = Squares.marked(picture, capital + capital.lower_ascii())
-    square = Squares.marked(picture, capital).list()[0]
+    piece = Squares.from_picture(picture, capital + capital.lower_ascii())
+    square = Squares.from_picture(picture, capital).list()[0]
     direction = Direction.all["^>v<".find(arrow) else panic("not an arrow")]
     thumbprints.push(Thumbprint { square, size: piece.size(), direction })
     pieces.push(piece)
   }
 
   clay = Squares.of(pieces.flat_map(piece => piece.list()))
-  (Puzzle { buffalo: Squares.marked(picture, "#"), clay, thumbprints }, pieces)
+  (Puzzle { buffalo: Squares.from_picture(picture, "#"), clay, thumbprints }, pieces)
 }
 
 fn stepped(square: Square, direction: Direction) -> Square {

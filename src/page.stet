@@ -2,7 +2,7 @@
 // measured in tenths of a millimeter.
 import markup
 import random
-import ./figure { Clay }
+import ./figure { Color }
 import ./grid { Direction, Squares }
 import ./maker { Order }
 import ./paint { unit }
@@ -35,7 +35,7 @@ pub fn document(title: Str, order: Order, body: Html) -> Text {
 // The brush has its own random numbers, so that changing a picture can't change a puzzle.
 pub fn brush(order: Order) -> random.Rng { random.new(order.number) }
 
-pub fn clay_for(order: Order) -> Clay { Clay.all[order.number % Clay.all.size] }
+pub fn color_for(order: Order) -> Color { Color.all[order.number % Color.all.size] }
 
 // Moves a drawing to (x, y), and scales it so that each of its squares is `square_size` wide.
 pub fn placed(x: Int, y: Int, square_size: Int, drawing: Html) -> Html {

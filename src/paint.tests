@@ -4,14 +4,14 @@ import ./samples
 
 type Line = Int where 0 <= it < 5
 
-expect rulings(Squares.marked("##\n#.", "#")) == "M100 0v100M0 100h100"
+expect rulings(Squares.from_picture("##\n#.", "#")) == "M100 0v100M0 100h100"
 
-expect outline(Squares.marked("#", "#"), 5, 10)
+expect outline(Squares.from_picture("#", "#"), 5, 10)
   == "M85 5Q95 5 95 15L95 85Q95 95 85 95L15 95Q5 95 5 85L5 15Q5 5 15 5Z"
 
 test "a hole has its own ring, and so does a part that only touches at a corner" {
-  expect rings(Squares.marked("###\n#.#\n###", "#")).map(ring => ring.size) == [4, 4]
-  expect rings(Squares.marked("#.\n.#", "#")).map(ring => ring.size) == [4, 4]
+  expect rings(Squares.from_picture("###\n#.#\n###", "#")).map(ring => ring.size) == [4, 4]
+  expect rings(Squares.from_picture("#.\n.#", "#")).map(ring => ring.size) == [4, 4]
 }
 
 test "an outline encloses exactly its squares" (places: List<(Line, Line)>) {

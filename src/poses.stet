@@ -82,15 +82,16 @@ pub fn Block.around(pose: Pose, margin: Margin, edit rng: random.Rng) -> Block {
   Block { pose, is_mirrored: rng.chance(0.5), corner, width, height }
 }
 
-fn Block.marked(self, mark: Str) -> Squares {
+// The squares of the grid that have this symbol in the pose's picture.
+fn Block.pictured_as(self, symbol: Str) -> Squares {
   last_column = @pose.width() - 1
-  Squares.of(Squares.marked(@pose.picture(), mark).list().map(square => Square {
+  Squares.of(Squares.from_picture(@pose.picture(), symbol).list().map(square => Square {
     x: @corner.x + (if @is_mirrored { last_column - square.x } else { square.x }),
     y: @corner.y + square.y,
   }))
 }
 
-pub fn Block.buffalo(self) -> Squares { @marked("#") }
-pub fn Block.under_horn(self) -> Squares { @marked("h") }
-pub fn Block.under_belly(self) -> Squares { @marked("b") }
+pub fn Block.buffalo(self) -> Squares { @pictured_as("#") }
+pub fn Block.under_horn(self) -> Squares { @pictured_as("h") }
+pub fn Block.under_belly(self) -> Squares { @pictured_as("b") }
 pub fn Block.clay(self) -> Squares { Squares.rectangle(@width, @height).minus(@buffalo()) }

@@ -32,16 +32,16 @@ test "the pieces have to match the thumbprints, and share out all the clay" {
   expect not is_answer(Puzzle { ..puzzle, clay: Squares.rectangle(3, 1) }, pieces)
 
   (crowded, _) = model.read_mold("AaB\n..b", "vv")
-  overlapping = [Squares.marked("##", "#"), Squares.marked(".##", "#")]
+  overlapping = [Squares.from_picture("##", "#"), Squares.from_picture(".##", "#")]
   expect not is_answer(Puzzle { ..crowded, clay: Squares.rectangle(3, 1) }, overlapping)
 }
 
 test "the check agrees with the model on every way to fill a small grid" {
   for filling in 0..81 {
-    marks = [1, 3, 9, 27].map(place => "{Char("#ab".bytes[filling / place % 3])}")
+    symbols = [1, 3, 9, 27].map(place => "{Char("#ab".bytes[filling / place % 3])}")
     for first in "^>v<".chars {
       for second in "^>v<".chars {
-        _ = works("{marks[0]}A{marks[1]}\n{marks[2]}{marks[3]}B", "{first}{second}")
+        _ = works("{symbols[0]}A{symbols[1]}\n{symbols[2]}{symbols[3]}B", "{first}{second}")
       }
     }
   }

@@ -54,7 +54,7 @@ fn board(order: Order, block: Block, puzzle: Puzzle, edit rng: random.Rng) -> Ht
     {page.labels(block, 22)}{paint.washes(puzzle.clay, edit rng)}
     <path d="{paint.rulings(puzzle.clay)}" stroke="#c4a05e" stroke-width="1.5"/>
     <path d="{paint.outline(puzzle.clay, 0, 8)}" fill="none" stroke="#6b4a33" stroke-width="4"/>
-    {figure.buffalo(block, page.clay_for(order))}{prints}
+    {figure.buffalo(block, page.color_for(order))}{prints}
     """
 }
 

@@ -58,7 +58,7 @@ test "a medium page says to look for clay that only later pieces can get" {
 }
 
 // What a person has to be told to look for. The easy reasons come straight from the rules.
-fn hints_for(reason: Reason) -> List<Text> {
+fn phrases_for(reason: Reason) -> List<Text> {
   match reason {
     :strikes_buffalo | :only_taker | :just_enough | :too_far | :one_way => []
     :strikes_waiting | :in_the_way => []
@@ -72,8 +72,8 @@ test "a page names all the reasoning that its grade may need, and none that's ha
   made = samples.each_one().made()
   rules_text = rules_of(made)
   for reason in Reason.all {
-    for hint in hints_for(reason) {
-      expect rules_text.contains(hint) == (Int(reason.grade) <= Int(made.order.grade))
+    for phrase in phrases_for(reason) {
+      expect rules_text.contains(phrase) == (Int(reason.grade) <= Int(made.order.grade))
     }
   }
 }

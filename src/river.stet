@@ -3,7 +3,7 @@
 // The bank drops away early, to leave dry land for the widest key.
 import markup
 import random
-import ./figure { Clay }
+import ./figure { Color }
 import ./scatter { Point }
 
 // Where the hoofprints reach the water.
@@ -20,18 +20,18 @@ fn reeds(x: Int, y: Int, edit rng: random.Rng) -> Html {
 }
 
 // The buffalo wallows, with the water lapping at its chin.
-fn bather(clay: Clay) -> Html {
+fn bather(color: Color) -> Html {
   """
     <g transform="translate(330 2530) scale(0.52)">
-    <path d="M270 372C330 270 480 262 600 280C690 292 750 326 776 372Q520 400 270 372Z" fill="{clay.near}" stroke="#3a2a22" stroke-width="5" filter="url(#clay)"/>
-    {figure.head(clay)}
+    <path d="M270 372C330 270 480 262 600 280C690 292 750 326 776 372Q520 400 270 372Z" fill="{color.near}" stroke="#3a2a22" stroke-width="5" filter="url(#clay)"/>
+    {figure.head(color)}
     <path d="M130 384Q200 424 330 410M380 400Q600 424 820 378M60 404Q180 470 420 448M520 452Q740 456 900 402" fill="none" stroke="#fff" stroke-width="10" stroke-linecap="round" opacity="0.85"/>
     </g>
 
     """
 }
 
-pub fn water(clay: Clay, edit rng: random.Rng) -> Html {
+pub fn water(color: Color, edit rng: random.Rng) -> Html {
   var ripples = ""
   for _ in 0..16 {
     x = rng.between(120, 840)
@@ -45,7 +45,7 @@ pub fn water(clay: Clay, edit rng: random.Rng) -> Html {
     <path d="M90 2690C300 2670 600 2740 860 2870H90Z" fill="#2f6ea6" opacity="0.3"/>
     </g>
     <path d="{ripples}" fill="none" stroke="#fff" stroke-width="4" stroke-linecap="round" opacity="0.6"/>
-    {reeds(170, 2370, edit rng)}{reeds(280, 2385, edit rng)}{reeds(880, 2570, edit rng)}{bather(clay)}
+    {reeds(170, 2370, edit rng)}{reeds(280, 2385, edit rng)}{reeds(880, 2570, edit rng)}{bather(color)}
     """
 }
 

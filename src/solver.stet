@@ -136,10 +136,10 @@ pub fn Sheet.doubts(self) -> Int {
 }
 
 // One piece, as far as it's known. `root` is its thumbprint's square.
-data Outline { root: Squares, size: Int, held: Squares, possible: Squares }
+data PartialPiece { root: Squares, size: Int, held: Squares, possible: Squares }
 
 // Whether the piece could turn out to be this one.
-spec fn Outline.admits(self, piece: Squares) -> Bool {
+spec fn PartialPiece.admits(self, piece: Squares) -> Bool {
   is_subset(@root, @held)
     and is_subset(@held, piece)
     and is_subset(piece, @possible)
@@ -147,18 +147,18 @@ spec fn Outline.admits(self, piece: Squares) -> Bool {
     and any root: Square { @root.has(root) and is_joined(piece, root) }
 }
 
-fn Sheet.outline(self, puzzle: Puzzle, turn: Int) -> Outline {
+fn Sheet.partial_piece(self, puzzle: Puzzle, turn: Int) -> PartialPiece {
   claim every answer: Mold {
     if answer.puzzle == puzzle and @admits(answer) { result.admits(answer.pieces[turn]) }
   }
 
   thumbprint = puzzle.thumbprints[turn]
   root = Squares.of([thumbprint.square])
-  Outline { root, size: thumbprint.size, held: @held[turn], possible: @possible[turn] }
+  PartialPiece { root, size: thumbprint.size, held: @held[turn], possible: @possible[turn] }
 }
 
 // The squares that it can get to from its thumbprint, with the squares that it has left to spend.
-fn Outline.reach(self) -> Squares {
+fn PartialPiece.reach(self) -> Squares {
   claim every piece: Squares {
     if @admits(piece) { is_subset(piece, result) }
   }
@@ -206,10 +206,10 @@ fn Outline.reach(self) -> Squares {
 }
 
 // The squares that it could grow into next, from the part that's joined to its thumbprint.
-fn Outline.exits(self) -> Squares { @root.flood(@held).border().within(@possible) }
+fn PartialPiece.exits(self) -> Squares { @root.flood(@held).border().within(@possible) }
 
 // Whether there seems to be room for the whole piece.
-fn Outline.has_room(self) -> Bool {
+fn PartialPiece.has_room(self) -> Bool {
   claim every piece: Squares {
     if @admits(piece) { result }
   } by {
@@ -220,16 +220,16 @@ fn Outline.has_room(self) -> Bool {
   reach.size() >= @size and reach.covers(@held)
 }
 
-fn Outline.without(self, squares: Squares) -> Outline {
+fn PartialPiece.without(self, squares: Squares) -> PartialPiece {
   claim every piece: Squares {
     if @admits(piece) and not piece.meets(squares) { result.admits(piece) }
   }
 
-  Outline { ..self, possible: @possible.minus(squares) }
+  PartialPiece { ..self, possible: @possible.minus(squares) }
 }
 
 // The squares without which it would have no room.
-fn Outline.bottlenecks(self) -> Squares {
+fn PartialPiece.bottlenecks(self) -> Squares {
   claim every piece: Squares {
     if @admits(piece) { is_subset(result, piece) }
   }
@@ -247,7 +247,7 @@ fn Outline.bottlenecks(self) -> Squares {
 }
 
 // Adds each shape that the piece could be, but stops once there are more than `max_shapes`.
-fn Outline.list_shapes(self, edit shapes: List<Squares>) {
+fn PartialPiece.list_shapes(self, edit shapes: List<Squares>) {
   claim shapes.size >= (old shapes).size
   claim every shape: Squares {
     if (old shapes).has(shape) { shapes.has(shape) }
@@ -270,7 +270,7 @@ fn Outline.list_shapes(self, edit shapes: List<Squares>) {
   }
 
   exit = Squares.of(@exits().list()[..1])
-  Outline { ..self, held: @held.plus(exit) }.list_shapes(edit shapes)
+  PartialPiece { ..self, held: @held.plus(exit) }.list_shapes(edit shapes)
   @without(exit).list_shapes(edit shapes)
 }
 
@@ -303,7 +303,7 @@ fn judge(puzzle: Puzzle, sheet: Sheet, turn: Int, shape: Squares) -> Verdict {
 
     if other == turn { continue }
     barred = shape.plus(if other > turn { swept } else { shape.shadow(thumbprint.direction) })
-    piece = sheet.outline(puzzle, other).without(barred)
+    piece = sheet.partial_piece(puzzle, other).without(barred)
     prove every answer: Mold {
       if answer.puzzle == puzzle and sheet.admits(answer) and answer.pieces[turn] == shape {
         not answer.pieces[other].meets(barred) and piece.admits(answer.pieces[other])
@@ -334,7 +334,7 @@ pub data Shape { squares: Squares, verdict: Verdict }
 // The shapes that a `few_shapes` step compares, in reading order.
 pub fn Sheet.few_shapes(self, puzzle: Puzzle, turn: Int) -> List<Shape> {
   var shapes = List<Squares>()
-  @outline(puzzle, turn).list_shapes(edit shapes)
+  @partial_piece(puzzle, turn).list_shapes(edit shapes)
   shapes.sort_by(shape => shape.list().map(square => (square.y, square.x)))
   shapes.map(squares => Shape { squares, verdict: judge(puzzle, self, turn, squares) })
 }
@@ -345,7 +345,7 @@ fn compare_shapes(puzzle: Puzzle, sheet: Sheet, turn: Int) -> Finding {
     if answer.puzzle == puzzle and sheet.admits(answer) { result.is_true_of(answer.pieces[turn]) }
   }
 
-  piece = sheet.outline(puzzle, turn)
+  piece = sheet.partial_piece(puzzle, turn)
   var shapes = List<Squares>()
   piece.list_shapes(edit shapes)
   if shapes.size > max_shapes { return Finding {} }
@@ -363,14 +363,14 @@ fn find(puzzle: Puzzle, sheet: Sheet, reason: Reason, turn: Int) -> Finding {
     match reason {
       :only_taker => only_taker_gets_it(answer, sheet, turn)
       :just_enough => grid.area_of_part(answer.pieces[turn], sheet.possible[turn])
-      :one_way => only_exit_is_taken(sheet.outline(puzzle, turn), answer.pieces[turn])
+      :one_way => only_exit_is_taken(sheet.partial_piece(puzzle, turn), answer.pieces[turn])
       :strikes_waiting => held_clay_is_not_struck(answer, sheet, turn)
       :behind_later_clay => later_clay_is_not_struck(answer, sheet, turn)
       else => {}
     }
   }
 
-  piece = sheet.outline(puzzle, turn)
+  piece = sheet.partial_piece(puzzle, turn)
   direction = puzzle.thumbprints[turn].direction
   match reason {
     :strikes_buffalo => Finding { loses: puzzle.buffalo.shadow(direction) }

@@ -83,7 +83,7 @@ test "a reason is only used when all the simpler ones are stuck" {
 
     if step.reason is :few_shapes {
       var shapes = List<Squares>()
-      sheet.outline(puzzle, step.turn).list_shapes(edit shapes)
+      sheet.partial_piece(puzzle, step.turn).list_shapes(edit shapes)
       expect shapes.size <= 4
     }
 

@@ -9,7 +9,7 @@ expect [0, 1, 2, 3, 10, 11, 12, 20].map(turn => "{turn + 1}{turn_suffix(turn)}")
   == "1st 2nd 3rd 4th 11th 12th 13th 21st"
 
 fn said(reason: Reason, picture: Str) -> Text? {
-  (takes, loses) = (Squares.marked(picture, "+"), Squares.marked(picture, "-"))
+  (takes, loses) = (Squares.from_picture(picture, "+"), Squares.from_picture(picture, "-"))
   describe(Step { reason, turn: 1, takes, loses })
 }
 
@@ -85,8 +85,8 @@ test "following a walkthrough pencils in the whole answer, and its table agrees"
   picture = sample.picture.lower_ascii()
   expect rows.size == 1 + picture.lines().size
   expect rows[0].join("") == "ABCDEFGHIJKLMNOP"[..made.block.width]
-  for y, marks in picture.lines() {
-    turns = marks.bytes.map(mark => if mark == '#' { "#" } else { "{mark - 'a' + 1}" })
+  for y, row in picture.lines() {
+    turns = row.bytes.map(symbol => if symbol == '#' { "#" } else { "{symbol - 'a' + 1}" })
     expect rows[y + 1].join(" ") == "{y + 1} {turns.join(" ")}"
   }
 }

@@ -2,32 +2,32 @@
 part of solver
 
 // A piece is joined to its thumbprint, so it lies within any part that it has no way out of.
-proof fn piece_is_trapped(outline: Outline, piece: Squares, part: Squares) {
-  require outline.admits(piece), is_subset(outline.root, part)
+proof fn piece_is_trapped(partial: PartialPiece, piece: Squares, part: Squares) {
+  require partial.admits(piece), is_subset(partial.root, part)
   claim if is_closed(part, piece) { is_subset(piece, part) }
 }
 
 // The squares of the piece that are neither held nor reached yet.
-spec fn Outline.unreached(self, piece: Squares, reached: Squares) -> Squares {
+spec fn PartialPiece.unreached(self, piece: Squares, reached: Squares) -> Squares {
   piece.minus(@held).minus(reached)
 }
 
 // Until the whole piece is reached, each round of spreading gets to a square that has to be spent.
 proof fn spreading_gains_a_square(
-  outline: Outline,
+  partial: PartialPiece,
   piece: Squares,
   before: Squares,
   after: Squares,
 ) {
-  require outline.admits(piece), is_subset(outline.root, before), is_closed(before, outline.held)
-  require is_subset(before, after), is_subset(before.border().within(outline.possible), after)
-  claim area(outline.unreached(piece, after)) <= max(area(outline.unreached(piece, before)) - 1, 0)
+  require partial.admits(piece), is_subset(partial.root, before), is_closed(before, partial.held)
+  require is_subset(before, after), is_subset(before.border().within(partial.possible), after)
+  claim area(partial.unreached(piece, after)) <= max(area(partial.unreached(piece, before)) - 1, 0)
 
-  grid.area_of_part(outline.unreached(piece, after), outline.unreached(piece, before))
-  if outline.unreached(piece, after) == outline.unreached(piece, before) {
+  grid.area_of_part(partial.unreached(piece, after), partial.unreached(piece, before))
+  if partial.unreached(piece, after) == partial.unreached(piece, before) {
     prove is_closed(before, piece)
-    piece_is_trapped(outline, piece, before)
-    grid.area_of_empty(outline.unreached(piece, after))
+    piece_is_trapped(partial, piece, before)
+    grid.area_of_empty(partial.unreached(piece, after))
   }
 }
 
@@ -71,19 +71,19 @@ proof fn only_taker_gets_it(answer: Mold, sheet: Sheet, turn: Int) {
   pieces_share_clay(answer)
 }
 
-proof fn only_exit_is_taken(outline: Outline, piece: Squares) {
-  require outline.admits(piece)
-  claim if area(outline.held) < outline.size and area(outline.exits()) == 1 {
-    is_subset(outline.exits(), piece)
+proof fn only_exit_is_taken(partial: PartialPiece, piece: Squares) {
+  require partial.admits(piece)
+  claim if area(partial.held) < partial.size and area(partial.exits()) == 1 {
+    is_subset(partial.exits(), piece)
   }
 
-  joined = outline.root.flood(outline.held)
-  taken = outline.exits().within(piece)
-  grid.area_of_part(taken, outline.exits())
+  joined = partial.root.flood(partial.held)
+  taken = partial.exits().within(piece)
+  grid.area_of_part(taken, partial.exits())
   grid.area_of_empty(taken)
   if area(taken) == 0 {
-    piece_is_trapped(outline, piece, joined)
-    grid.area_of_part(piece, outline.held)
+    piece_is_trapped(partial, piece, joined)
+    grid.area_of_part(piece, partial.held)
   }
 }
 
