@@ -1,5 +1,10 @@
 // Makes puzzles. It cuts the clay into pieces at random, and then moves seams, thumbprints and
 // turns a little at a time, until reasoning of the right grade can find every seam.
+//
+// Careful: a printed page is only a number, a grade and a pose, from which `explain` and `hint`
+// make its puzzle again. Changing any number in this file, or the order in which random numbers are
+// drawn, changes puzzles that are already printed. maker.tests checks that the samples are still
+// made.
 import random
 import ./grid { Direction, Squares }
 import ./poses { Block, Margin, Pose }
@@ -27,7 +32,27 @@ const smallest_piece = 3
 // How often the turns have to decide something that sizes and arrows can't.
 const turn_steps = 2
 
+// The numbers below only steer the search. Other values would make sound puzzles too, but not the
+// ones that are already printed, so leave them as they are.
+
+// How many pieces are grown for each one that's cut. Some stop short or leave crumbs, so it takes
+// several tries to get a good one.
+const tries_per_piece = 12
+
+// How many changes are tried on one cut, before it's given up for a fresh one.
 const changes_per_attempt = 3000
+
+// What a flaw adds to a mold's shortfall, where an undecided square adds 1 for each piece that
+// might have it. Flaws weigh more, so that the search will put up with a few new doubts to be rid
+// of one.
+const missing_step_weight = 4
+const hasty_square_weight = 8
+
+// To get out of ruts, a change that adds at most `largest_setback` to the shortfall is kept one
+// time in `setback_odds`. Larger or more frequent setbacks would undo more of what the search has
+// gained.
+const largest_setback = 4
+const setback_odds = 8
 
 // Takes pieces off the outside of the block, each on its turn, so the mold is sure to come apart.
 // Returns none if it leaves a piece that's too small.
@@ -38,8 +63,8 @@ fn cut_at_random(block: Block, recipe: Recipe, edit rng: random.Rng) -> Mold? {
     // Of a few tries, keep the largest that leaves no crumbs.
     size = rng.between(smallest_piece + 1, recipe.largest_piece)
     var piece = Squares(), direction = Direction.up
-    for _ in 0..12 {
-      way = Direction.all[rng.below(4)]
+    for _ in 0..tries_per_piece {
+      way = Direction.all[rng.below(Direction.all.size)]
       tried = grow_piece(buffalo, left, way, size, edit rng)
       if tried.size() > piece.size() and not has_crumbs(left.minus(tried)) {
         piece = tried
@@ -107,7 +132,7 @@ fn changed(mold: Mold, recipe: Recipe, edit rng: random.Rng) -> Mold? {
       if thumbprints[turn].size > recipe.largest_piece { return none }
     }
     :move_thumbprint => thumbprints[turn].square = try rng.choice(pieces[turn].list())
-    :turn_arrow => thumbprints[turn].direction = Direction.all[rng.below(4)]
+    :turn_arrow => thumbprints[turn].direction = Direction.all[rng.below(Direction.all.size)]
     :reorder => {
       new_turn = rng.below(pieces.size)
       thumbprint = thumbprints.remove(turn)
@@ -156,10 +181,12 @@ fn shortfall(block: Block, mold: Mold, working: Working, grade: Grade) -> Int {
   by_grade = working.steps.count(step => step.reason.grade == grade)
   by_turns = working.steps.count(step => step.reason is :strikes_waiting | :in_the_way)
   missing = max(recipe_for(grade).own_steps - by_grade, 0) + max(turn_steps - by_turns, 0)
-  working.sheet.doubts() + 4 * missing + 8 * hasty_squares(block, mold)
+  working.sheet.doubts()
+    + missing_step_weight * missing
+    + hasty_square_weight * hasty_squares(block, mold)
 }
 
-// Keeps the changes that help, and now and then one that's a little worse, to get out of ruts.
+// Keeps the changes that help, and now and then one that's a little worse.
 fn refine(order: Order, block: Block, start: Mold, edit rng: random.Rng) -> Made? {
   claim if result is some(made) { made.order == order }
 
@@ -172,7 +199,8 @@ fn refine(order: Order, block: Block, start: Mold, edit rng: random.Rng) -> Made
       return Made.of(order, block, tried) else panic("an unfit puzzle was made")
     }
 
-    if score <= mold_score or (score - mold_score <= 4 and rng.below(8) == 0) {
+    setback = score - mold_score
+    if setback <= 0 or (setback <= largest_setback and rng.below(setback_odds) == 0) {
       mold = tried
       mold_score = score
     }
