@@ -5,7 +5,7 @@ import system
 import ./answer_page
 import ./hint
 import ./maker { Number, Order }
-import ./marks { BadMark }
+import ./marks
 import ./poses { Pose }
 import ./puzzle_page
 import ./solver { Grade }
@@ -93,13 +93,13 @@ fn explain(options: ExplainOptions) {
   io.write_stdout(words.walkthrough(made))
 }
 
-// A mark that doesn't fit the puzzle of this order.
-data Refusal { order: Order, bad: BadMark }
+// A mark doesn't fit the puzzle.
+data Refusal { complaint: Text }
 
 fn give_hint(options: HintOptions) {
   made = maker.make(order_for(options.number, options.grade, options.pose))
   marked = marks.read(made.mold.puzzle, options.marks) catch bad {
-    fail Refusal { order: made.order, bad }
+    fail Refusal { complaint: words.complaint(made.order, bad) }
   }
 
   reply = words.reply_text(hint.reply(made, marked), options.nudge)
@@ -118,11 +118,8 @@ fn main() -> u8 {
   options = cli.read<Options>("buffalo") catch e { return cli.report(e) }
   run(options.command) catch e {
     return match e {
-      Refusal { order, bad } => {
-        // This is escaped as a whole, since a log line would escape a mark between quotes again.
-        complaint = "{words.caption(order)}: the mark \"{bad.mark}\" {bad.fault.complaint}"
-        io.report(2, "buffalo: {system.unquoted_line(complaint)}")
-      }
+      // This is escaped as a whole, since a log line would escape a mark between quotes again.
+      Refusal { complaint } => io.report(2, "buffalo: {system.unquoted_line(complaint)}")
       io.Error(error) => io.report(1, "buffalo: {error}")
     }
   }

@@ -2,11 +2,7 @@
 import ./grid { Square, Squares }
 import ./puzzle { Puzzle }
 
-pub table Fault | complaint: Literal {
-  malformed     | "isn't written like 2:A1-D1,A9"
-  no_such_piece | "names no piece"
-  not_clay      | "includes a square that isn't clay"
-}
+pub type Fault = malformed | no_such_piece | not_clay
 
 pub data BadMark { mark: Text, fault: Fault }
 

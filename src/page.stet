@@ -109,7 +109,7 @@ fn stamp(print: Thumbprint, lettering: Html, edit rng: random.Rng) -> Html {
 pub fn thumbprint(print: Thumbprint, turn: Int, edit rng: random.Rng) -> Html {
   lettering: Html = """
     <text class="size" y="5" font-size="38">{print.size}</text>
-    <text class="turn" y="25" font-size="20" fill="#1f3f66">{turn + 1}{words.turn_suffix(turn)}</text>
+    <text class="turn" y="25" font-size="20" fill="#1f3f66">{words.ordinal(turn)}</text>
     """
   stamp(print, lettering, edit rng)
 }
@@ -125,7 +125,7 @@ pub fn small_thumbprint(
 ) -> Html {
   side = [Direction.down, :right, :left, :up].first_where(it => piece.has(print.square.next(it)))
     else panic("the piece has only one square")
-  label = "{turn + 1}{words.turn_suffix(turn)}"
+  label = words.ordinal(turn)
   font_size = max(40, (smallest_turn_type * unit).ceil_div(square_size))
   length = min(label.size * font_size * 52 / 100, 84)
   lettering: Html = """

@@ -22,16 +22,17 @@ const rules = """
   that's still waiting, or the buffalo, which fills every square that isn't ochre.
   """
 
-fn advice(grade: Grade) -> Str {
+const medium_reasoning = """
+  ask which squares a piece can't be finished without,
+  and, rarely, whether it would strike clay that only later pieces can get.
+  """
+
+fn advice(grade: Grade) -> Text {
   match grade {
     :easy => "Look for a square that only one piece can get. Mind the turns."
-    :medium => """
-      You'll also need to ask which squares a piece can't be finished without,
-      and, rarely, whether it would strike clay that only later pieces can get.
-      """
+    :medium => "You'll also need to {medium_reasoning}"
     :hard => """
-      You may need to ask which squares a piece can't be finished without,
-      and, rarely, whether it would strike clay that only later pieces can get.
+      You may need to {medium_reasoning}
       At times you'll need to sketch a piece's few shapes. Drop any that leaves
       another piece too little room, or leaves a square that no piece can get.
       """

@@ -1,18 +1,19 @@
-// The wording of a puzzle's name, its reasoning and its hints.
+// The wording of a puzzle's name, its reasoning, its hints and the complaints about marks.
 import ./grid { Square, Squares }
 import ./hint { Hint, Reply }
 import ./maker { Made, Order }
+import ./marks { BadMark }
 import ./solver { Step, Verdict }
 
-// The letters after a turn's number, as in "3rd". Turns count from 0.
-pub fn turn_suffix(turn: Int) -> Str {
+// A turn as it's written, such as "3rd". Turns count from 0.
+pub fn ordinal(turn: Int) -> Text {
   number = turn + 1
-  if 11 <= number % 100 <= 13 { return "th" }
+  if 11 <= number % 100 <= 13 { return "{number}th" }
   match number % 10 {
-    1 => "st"
-    2 => "nd"
-    3 => "rd"
-    else => "th"
+    1 => "{number}st"
+    2 => "{number}nd"
+    3 => "{number}rd"
+    else => "{number}th"
   }
 }
 
@@ -20,7 +21,7 @@ pub fn caption(order: Order) -> Text { "No. {order.number} · {order.grade} · {
 
 fn names(squares: Squares) -> Text { squares.list().map(square => square.name()).join(" ") }
 
-fn piece_name(turn: Int) -> Text { "{turn + 1}{turn_suffix(turn)} piece" }
+fn piece_name(turn: Int) -> Text { "{ordinal(turn)} piece" }
 
 // Returns none for a step that can be seen at a glance, of which there are very many.
 fn describe(step: Step) -> Text? {
@@ -124,4 +125,15 @@ pub fn reply_text(reply: Reply, is_nudge: Bool) -> Text {
   }
 
   text
+}
+
+// Why `hint` refuses a mark for this puzzle. The mark is as it was typed, with nothing escaped.
+pub fn complaint(order: Order, bad: BadMark) -> Text {
+  fault = match bad.fault {
+    :malformed => "isn't written like 2:A1-D1,A9"
+    :no_such_piece => "names no piece"
+    :not_clay => "includes a square that isn't clay"
+  }
+
+  "{caption(order)}: the mark \"{bad.mark}\" {fault}"
 }

@@ -5,7 +5,7 @@ import ./puzzle { Puzzle }
 import ./samples
 import ./solver { Grade, Reason, Sheet }
 
-expect [0, 1, 2, 3, 10, 11, 12, 20].map(turn => "{turn + 1}{turn_suffix(turn)}").join(" ")
+expect [0, 1, 2, 3, 10, 11, 12, 20].map(turn => ordinal(turn)).join(" ")
   == "1st 2nd 3rd 4th 11th 12th 13th 21st"
 
 fn said(reason: Reason, picture: Str) -> Text? {
@@ -179,7 +179,7 @@ fn with_shapes(take paper: Paper, sentences: [Text]) -> Text {
       for shape in paper.shapes(turn) {
         stranded = Squares.of(paper.stranded(turn, shape))
         verdict = if paper.crowded_out(turn, shape).first() is some(other) {
-          "no room for the {other + 1}{turn_suffix(other)} piece"
+          "no room for the {ordinal(other)} piece"
         } else if stranded.is_empty() {
           "fits"
         } else {
