@@ -1,6 +1,7 @@
 // The answer: the pieces lying apart around the hollow, and a small grid to check seams against.
 import markup
 import random
+import ./answer_layout { Layout, Placement, key_margin, key_square }
 import ./figure
 import ./grid { Square, Squares }
 import ./maker { Made }
@@ -9,14 +10,6 @@ import ./paint { unit }
 import ./puzzle { Mold }
 import ./river
 import ./scatter { Bounds, Point, Scatter }
-
-// The part of the page where the pieces lie.
-const ground = Bounds { left: 130, top: 380, right: 1970, bottom: 2010 }
-
-// The key stands below the ground, at one side, with a margin for its letters and numbers.
-const key_square = 60
-const key_margin = 50
-const key_bottom = 2800
 
 // A piece as a slab of clay, with a little thickness showing.
 fn slab(mold: Mold, turn: Int, shift: Point, size: Int, edit rng: random.Rng) -> Html {
@@ -72,47 +65,38 @@ fn key(made: Made) -> Html {
     """
 }
 
-pub fn draw(made: Made) -> Text {
-  var rng = page.brush(made.order)
-  layout = scatter.lay_out(made.block, made.mold)
-  Bounds { left, top, right, bottom } = layout.bounds
-  ground_width = ground.right - ground.left
+// The key in its place, under its heading.
+fn headed_key(made: Made, place: Bounds) -> Html {
+  """
+    <g id="key">{page.placed(place.left, place.top, key_square, key(made))}</g>
+    <text x="{(place.left + place.right) / 2}" y="{place.top - key_margin - 12}" font-size="34" font-style="italic" text-anchor="middle">The seams, and each piece's turn</text>
+    """
+}
 
-  // The river is on the side that the buffalo faces, and the key is on the other. The hoofprints
-  // have to pass the key, so the scene from their lane to the river's side has to fit in `passage`.
-  is_mirrored = made.block.is_mirrored
-  key_width = key_square * made.block.width
-  passage = ground_width - key_width - key_margin
-  lane_to_edge = unit + (if is_mirrored { right - layout.gate.x } else { layout.gate.x - left })
-  size = min(
-    min(ground_width * unit / (right - left), passage * unit / lane_to_edge),
-    (ground.bottom - ground.top) * unit / (bottom - top),
-  )
-
-  // The scene's origin on the page, which centers it on the ground as far as the passage allows.
-  spare = ground_width - (right - left) * size / unit
-  inset = min(spare / 2, passage - lane_to_edge * size / unit)
-  x = ground.left + (if is_mirrored { spare - inset } else { inset }) - left * size / unit
-  y = (ground.top + ground.bottom - (top + bottom) * size / unit) / 2
-  pieces = page.placed(x, y, size, scene(made, layout, size, edit rng))
-
-  gate_x = x + layout.gate.x * size / unit
-  gate = Point {
-    x: if is_mirrored { page.width - gate_x } else { gate_x },
-    y: y + layout.gate.y * size / unit,
+// The river and the hoofprints. They're drawn for a river on the left, and mirrored if need be.
+fn bank(made: Made, layout: Layout, edit rng: random.Rng) -> Html {
+  water = river.water(page.color_for(made.order), edit rng)
+  hoofprints = river.hoofprints(layout.gate, layout.lane_bottom, layout.scene.square_size)
+  facing: Text = match layout.river_side {
+    :left => "scale(1)"
+    :right => "translate({page.width} 0) scale(-1 1)"
   }
 
-  hoofprints = river.hoofprints(gate, y + (bottom + unit / 3) * size / unit, size)
-  water = river.water(page.color_for(made.order), edit rng)
-  facing = if is_mirrored { "translate({page.width} 0) scale(-1 1)" } else { "scale(1)" }
-
-  key_left = if is_mirrored { ground.left + key_margin } else { ground.right - key_width }
-  key_top = key_bottom - key_square * made.block.height
-  body: Html = """
-    <g id="scene">{pieces}</g>
+  """
     <g id="bank" transform="{facing}">{water}{hoofprints}</g>
-    <g id="key">{page.placed(key_left, key_top, key_square, key(made))}</g>
-    <text x="{key_left + key_width / 2}" y="{key_top - key_margin - 12}" font-size="34" font-style="italic" text-anchor="middle">The seams, and each piece's turn</text>
+    """
+}
+
+pub fn draw(made: Made) -> Text {
+  var rng = page.brush(made.order)
+  scattered = scatter.lay_out(made.block, made.mold)
+  layout = Layout(made.block, scattered)
+  Placement { origin, square_size } = layout.scene
+  pieces = scene(made, scattered, square_size, edit rng)
+  body: Html = """
+    <g id="scene">{page.placed(origin.x, origin.y, square_size, pieces)}</g>
+    {bank(made, layout, edit rng)}
+    {headed_key(made, layout.key)}
 
     """
   page.document("Down to the Mekong", made.order, body)

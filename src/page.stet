@@ -13,9 +13,6 @@ import ./words
 pub const width = 2100
 pub const height = 2970
 
-// A little over the 2.5 mm that a scattered piece's turn has to be.
-const smallest_turn_type = 26
-
 // A whole SVG file.
 pub fn document(title: Str, order: Order, body: Html) -> Text {
   caption = words.caption(order)
@@ -114,8 +111,18 @@ pub fn thumbprint(print: Thumbprint, turn: Int, edit rng: random.Rng) -> Html {
   stamp(print, lettering, edit rng)
 }
 
-// The same for a piece whose squares are only `square_size` wide on the page. There the turn gets
-// a square of its own, beside the print, and is set narrow if it has to be, but never small.
+// The type of a scattered piece's turn is this many hundredths of a square, unless that would be
+// below `smallest_turn_type` on the page, which is a little over the 2.5 mm that it has to be.
+const usual_turn_type = 40
+const smallest_turn_type = 26
+
+// Each character of the turn gets this much of the type's size, but the whole of it has to leave
+// 8 hundredths of its square free on either side.
+const character_width_percent = 52
+const longest_turn_label = unit - 2 * 8
+
+// A thumbprint for a piece whose squares are only `square_size` wide on the page. There the turn
+// gets a square of its own, beside the print, and is set narrow if it has to be, but never small.
 pub fn small_thumbprint(
   print: Thumbprint,
   turn: Int,
@@ -126,8 +133,8 @@ pub fn small_thumbprint(
   side = [Direction.down, :right, :left, :up].first_where(it => piece.has(print.square.next(it)))
     else panic("the piece has only one square")
   label = words.ordinal(turn)
-  font_size = max(40, (smallest_turn_type * unit).ceil_div(square_size))
-  length = min(label.size * font_size * 52 / 100, 84)
+  font_size = max(usual_turn_type, (smallest_turn_type * unit).ceil_div(square_size))
+  length = min(label.size * font_size * character_width_percent / 100, longest_turn_label)
   lettering: Html = """
     <text class="size" y="14" font-size="38">{print.size}</text>
     <text class="turn" x="{side.dx * unit}" y="{side.dy * unit + font_size * 3 / 8}" font-size="{font_size}" textLength="{length}" lengthAdjust="spacingAndGlyphs" fill="#1f3f66">{label}</text>
