@@ -1,26 +1,16 @@
+import ./geometry { Dot, Rect, Transform }
 import ./lettering
 import ./maker { Order }
 import ./poses { Block, Pose }
-import ./reading { after_each, between, group, translation }
+import ./reading { after_each, between, group, transform_of }
 import ./samples
 
-// Where some squares of the scene are on the page, once they've been shifted.
-fn boxes_on_page(scene: Str, squares: Squares, shift: (Int, Int)) -> List<Bounds> {
-  (x, y) = translation(scene)
-  size = reading.square_size(scene)
-  squares.list().map(square => {
-    left = x + ((shift.0 + 100 * square.x) * size).floor_div(100)
-    top = y + ((shift.1 + 100 * square.y) * size).floor_div(100)
-    Bounds { left, top, right: left + size, bottom: top + size }
-  })
-}
-
-fn gap_between(a: Bounds, b: Bounds) -> Int {
-  max(max(a.left - b.right, b.left - a.right), max(a.top - b.bottom, b.top - a.bottom))
+fn boxes_of(squares: Squares, transform: Transform) -> List<Rect> {
+  squares.list().map(square => transform.rect(Rect.of(square)))
 }
 
 // Returns the room that the key takes up, with its letters, its numbers and its heading.
-fn expect_faithful_key(made: Made, svg: Str) -> Bounds {
+fn expect_faithful_key(made: Made, svg: Str) -> Rect {
   key_svg = group(svg, "id=\"key\"")
   thumbprints = made.mold.puzzle.thumbprints
   letters =
@@ -30,35 +20,31 @@ fn expect_faithful_key(made: Made, svg: Str) -> Bounds {
   expect reading.texts(key_svg) == letters + numbers + turns
   expect reading.drawn_squares(group(key_svg, "url(#clay)")) == made.mold.puzzle.buffalo
 
-  (left, top) = translation(key_svg)
-  size = reading.square_size(key_svg)
+  size = transform_of(key_svg).square_size()
   expect size >= 60
   expect reading.number(reading.attribute(key_svg, "font-size")) * size >= 25 * 100
 
+  grid_box = transform_of(key_svg).rect(Rect(0, 0, made.block.width * 100, made.block.height * 100))
   heading = reading.number(reading.attribute(svg.cut_text(key_svg).1 else "", "y"))
-  expect heading + 10 <= top - size * 3 / 4
-  (right, bottom) = (left + size * made.block.width, top + size * made.block.height)
-  box = Bounds { left: left - size * 4 / 5, top: heading - 34, right, bottom }
-  expect 100 <= box.left and right <= 2000
-  expect 2100 <= top and bottom <= 2800
+  expect F64(heading + 10 + size * 3 / 4) <= grid_box.top
+  box = Rect { ..grid_box, left: grid_box.left - F64(size * 4 / 5), top: F64(heading - 34) }
+  expect 100.0 <= box.left and grid_box.is_in(Rect(100, 2100, 2000, 2800))
   box
 }
 
 // The turn is in type of at least 2.5 mm, inside one of the piece's squares that has no thumbprint.
 fn expect_legible_turn(piece_svg: Str, square_size: Int) {
-  (print_x, print_y) = translation(group(piece_svg, "class=\"thumbprint\""))
+  print = transform_of(group(piece_svg, "class=\"thumbprint\""))
   tag = between(piece_svg, "class=\"turn\"", "</text>")
   [x, y, font_size, length] = ["x", "y", "font-size", "textLength"].map(
     name => reading.number(reading.attribute(tag, name))
   ) else panic("there aren't four numbers")
   expect font_size * square_size >= 25 * 100
 
-  (middle, baseline) = (print_x + x, print_y + y)
-  square = Square { x: middle / 100, y: baseline / 100 }
-  expect reading.washed_squares(piece_svg).has(square)
-  expect square != Square { x: print_x / 100, y: print_y / 100 }
-  expect length / 2 + 5 <= middle % 100 <= 95 - length / 2
-  expect font_size + 5 <= baseline % 100 <= 95
+  square = print.dot(Dot { x: F64(x), y: F64(y) }).square()
+  expect reading.washed_squares(piece_svg).has(square) and square != print.origin.square()
+  box = print.rect(Rect(x - length / 2, y - font_size, x + length / 2, y))
+  expect box.margin_in(Rect.of(square)) >= 5.0
 }
 
 fn expect_faithful(made: Made) {
@@ -69,7 +55,7 @@ fn expect_faithful(made: Made) {
   for turn, piece in pieces {
     expect reading.thumbprints(piece) == [(turn + 1, made.mold.puzzle.thumbprints[turn])]
     expect reading.attribute(piece, "d") == paint.outline(made.mold.pieces[turn], 0, 12)
-    expect_legible_turn(piece, reading.square_size(scene))
+    expect_legible_turn(piece, transform_of(scene).square_size())
   }
 
   expect svg.contains(">No. {made.order.number} · {made.order.grade} · {made.order.pose}</text>")
@@ -81,42 +67,36 @@ fn expect_faithful(made: Made) {
   // The hollow is the buffalo's shape, and each piece lies at least 2 mm from it and the others.
   hollow = reading.drawn_squares(group(scene, "url(#hollow)"))
   expect hollow == made.mold.puzzle.buffalo
-  var squares = boxes_on_page(scene, hollow, (0, 0))
+  var squares = boxes_of(hollow, transform_of(scene))
   for piece in pieces {
-    boxes = boxes_on_page(scene, reading.washed_squares(piece), translation(piece))
-    for box in boxes { expect squares.all(other => gap_between(box, other) >= 20) }
+    boxes = boxes_of(reading.washed_squares(piece), transform_of(scene).around(transform_of(piece)))
+    for box in boxes { expect squares.all(other => box.gap_to(other) >= 20.0) }
     squares.append(boxes)
   }
 
   for square in squares {
-    expect 100 <= square.left
-      and square.right <= 2000
-      and 350 <= square.top
-      and square.bottom <= min(key_box.top - 20, 2100)
+    expect square.is_in(Rect(100, 350, 2000, 2100)) and square.bottom + 20.0 <= key_box.top
   }
 
   // The hoofprints keep off the hollow and the pieces, pass to one side of the key, and end at the
   // water.
-  radius = (squares[0].right - squares[0].left) / 3
-  prints = after_each(svg, "class=\"hoofprint\"").map(print => translation(print))
-  expect reading.attribute(between(svg, "id=\"bank\"", ">"), "transform")
+  radius = F64(transform_of(scene).square_size() / 3)
+  prints = after_each(svg, "class=\"hoofprint\"").map(print => transform_of(print).origin)
+  bank = group(svg, "id=\"bank\"")
+  expect reading.attribute(bank, "transform")
     == (if made.block.is_mirrored { "translate(2100 0) scale(-1 1)" } else { "scale(1)" })
-  for (drawn_x, y) in prints {
-    x = if made.block.is_mirrored { page.width - drawn_x } else { drawn_x }
-    for box in squares + [Bounds { ..key_box, top: 0, bottom: page.height }] {
-      expect x + radius < box.left
-        or box.right < x - radius
-        or y + radius < box.top
-        or box.bottom < y - radius
+  for print in prints {
+    middle = Rect.at(transform_of(bank).dot(print))
+    for box in squares + [Rect { ..key_box, top: 0.0, bottom: 2970.0 }] {
+      expect middle.gap_to(box) > radius
     }
   }
 
-  expect prints.last() is some((x, y)) and 450 < x < 750 and y > 2340
+  expect prints.last() is some(last) and 450.0 < last.x < 750.0 and last.y > 2340.0
 
   // The key is on dry land, though the river's filter moves its edge by up to 2.3 mm.
-  for dot in reading.edge_dots(group(svg, "id=\"river\"")) {
-    x = if made.block.is_mirrored { page.width - dot.x } else { dot.x }
-    expect gap_between(Bounds { left: x, top: dot.y, right: x, bottom: dot.y }, key_box) >= 30
+  for dot in reading.outline_dots(group(svg, "id=\"river\"")) {
+    expect Rect.at(transform_of(bank).dot(dot)).gap_to(key_box) >= 30.0
   }
 }
 
@@ -142,11 +122,7 @@ test "and so does one whose hoofprints would start above the key, if it were cen
 // The text that the edge of the buffalo runs through. Both are in the key's own measure.
 fn crossed_texts(block: Block, svg: Str) -> List<Text> {
   dots = reading.outline_dots(figure.buffalo(block, :umber).xml())
-  lettering.all(svg)
-    .filter(it => {
-      dots.any(dot => it.left < F64(dot.x) < it.right and it.top < F64(dot.y) < it.bottom)
-    })
-    .map(it => it.text)
+  lettering.all(svg).filter(it => dots.any(dot => it.box.overlaps(Rect.at(dot)))).map(it => it.text)
 }
 
 test "a turn of two digits in the key is clear of the muzzle beside it" {
@@ -166,8 +142,8 @@ test "so is a turn on any square of clay, and it keeps inside the seams" {
 
   // A seam covers 4.5 hundredths of a square, and a digit has at least 2 blank on either side.
   for at, it in lettering.all(svg) {
-    (left, top) = (F64(squares[at].x * 100), F64(squares[at].y * 100))
-    expect left + 3.0 <= it.left and it.right <= left + 97.0
-    expect top + 4.5 <= it.top and it.bottom <= top + 95.5
+    Rect { left, top, right, bottom } = Rect.of(squares[at])
+    expect left + 3.0 <= it.box.left and it.box.right <= right - 3.0
+    expect top + 4.5 <= it.box.top and it.box.bottom <= bottom - 4.5
   }
 }

@@ -1,5 +1,6 @@
 // Works out how much room each piece of text takes on a page, in the widest font that's promised.
-import ./reading { attribute, between }
+import ./geometry { Rect, amount }
+import ./reading { Element }
 
 // How wide each character is, from the space to the tilde, in thousandths of the type's size. Each
 // is the widest of DejaVu Serif and Liberation Serif, upright or italic. Kerning is left out.
@@ -16,89 +17,40 @@ fn advance(char: Char) -> F64 {
   F64(if char == '·' { 318 } else { advances[Int(char) - 32] }) / 1000.0
 }
 
-pub data Lettering { text: Text, left: F64, top: F64, right: F64, bottom: F64 }
+pub data Lettering { text: Text, box: Rect }
 
 // How far it is from the nearest edge of an A4 sheet, in millimeters.
-pub fn Lettering.margin(self) -> F64 {
-  min(min(@left, 2100.0 - @right), min(@top, 2970.0 - @bottom)) / 10.0
-}
+pub fn Lettering.margin(self) -> F64 { @box.margin_in(Rect(0, 0, 2100, 2970)) / 10.0 }
 
-pub fn Lettering.overlaps(self, other: Lettering) -> Bool {
-  @left < other.right and other.left < @right and @top < other.bottom and other.top < @bottom
-}
+const descenders = ascii_set("fgjpqyJQ,;()")
 
-fn amount(text: Str) -> F64 { text.to_float() else panic("{text} isn't a number") }
-
-// An attribute of the innermost tag that has it.
-fn inherited(tags: [Str], name: Str) -> Text? {
-  attribute(try tags.last_where(tag => tag.contains(" {name}=")), name)
-}
-
-// Where it ends up, inside a group with this tag. No text is turned or mirrored.
-fn Lettering.moved(self, tag: Str) -> Lettering {
-  if not tag.contains(" transform=") { return self }
-  expect not tag.contains("rotate(")
-  (dx, dy) = reading.translation(tag)
-  scale = if tag.contains("scale(") { amount(between(tag, "scale(", ")")) } else { 1.0 }
-  Lettering {
-    text: @text,
-    left: F64(dx) + scale * @left,
-    top: F64(dy) + scale * @top,
-    right: F64(dx) + scale * @right,
-    bottom: F64(dy) + scale * @bottom,
-  }
-}
-
-// The last of the tags is the text's own, and the others are those of the groups around it.
-fn measure(text: Str, tags: [Str]) -> Lettering {
-  size = amount(inherited(tags, "font-size") else panic("{text} has no size"))
-  spacing = amount(inherited(tags, "letter-spacing") else "0")
+fn measure(element: Element) -> Lettering {
+  text = element.content.replace("&#39;", "'")
+  size = amount(element.inherited("font-size") else panic("{text} has no size"))
+  spacing = amount(element.inherited("letter-spacing") else "0")
   var width = 0.0
   for char in text.chars { width += advance(char) * size + spacing }
-  if inherited(tags, "textLength") is some(length) { width = amount(length) }
+  if element.inherited("textLength") is some(length) { width = amount(length) }
 
-  (x, y) = (amount(inherited(tags, "x") else "0"), amount(inherited(tags, "y") else "0"))
-  left = match (inherited(tags, "text-anchor") else "start")[..] {
+  (x, y) = (amount(element.inherited("x") else "0"), amount(element.inherited("y") else "0"))
+  left = match (element.inherited("text-anchor") else "start")[..] {
     "start" => x
     "middle" => x - width / 2.0
     else => panic("{text} has an unknown anchor")
   }
 
   depth = if text.find_in(descenders) is none { 0.02 } else { 0.24 }
-  var lettering = Lettering {
-    text,
-    left,
-    top: y - 0.76 * size,
-    right: left + width,
-    bottom: y + depth * size,
-  }
-
-  for tag in reverse tags { lettering = lettering.moved(tag) }
-  lettering
+  box = Rect { left, top: y - 0.76 * size, right: left + width, bottom: y + depth * size }
+  Lettering { text, box: element.transform().rect(box) }
 }
-
-const descenders = ascii_set("fgjpqyJQ,;()")
 
 // All the text of a drawing.
-pub fn all(svg: Str) -> List<Lettering> {
-  var groups = List<Str>(), found = List<Lettering>()
-  for stretch in svg.split('<') {
-    (tag, some(content)) = stretch.cut('>') else continue
-    if tag == "g" or tag.starts_with("g ") { groups.push(tag) }
-    if tag == "/g" { _ = groups.pop() }
-    if tag.starts_with("text ") {
-      found.push(measure(content.replace("&#39;", "'"), groups + [tag]))
-    }
-  }
-
-  found
-}
+pub fn all(svg: Str) -> List<Lettering> { reading.elements(svg, "text").map(text => measure(text)) }
 
 test "text is measured where it ends up, with what it inherits" {
   svg = `<g transform="translate(500 90) scale(2.00)" font-size="50" text-anchor="middle">`
     + `<g></g><text x="10" y="40" textLength="30">1st</text></g>`
-  expect all(svg)
-    == [Lettering { text: "1st", left: 490.0, top: 94.0, right: 550.0, bottom: 172.0 }]
+  expect all(svg) == [Lettering { text: "1st", box: Rect(490, 94, 550, 172) }]
 }
 
 test "a line is as long as Chromium sets it in DejaVu Serif, or a little longer" {

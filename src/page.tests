@@ -1,4 +1,5 @@
 import ./answer_page
+import ./geometry { Rect }
 import ./lettering
 import ./maker { Made, Number }
 import ./poses { Pose }
@@ -29,15 +30,17 @@ fn expect_clear_text(made: Made) {
     texts = lettering.all(svg)
     expect texts.size == svg.count("</text>")
     expect texts.filter(it => it.margin() < 10.0).map(it => it.text) == []
-    for at, text in texts { expect texts[..at].filter(it => it.overlaps(text)) == [] }
+    for at, text in texts {
+      expect texts[..at].filter(it => it.box.overlaps(text.box)) == []
+    }
   }
 
   // The lines under the grid keep to the right of the sample thumbprint.
   rules = reading.group(puzzle, "id=\"rules\"")
   legend = reading.group(rules, "translate(")
-  legend_right = reading.translation(legend).0 + reading.square_size(legend)
+  legend_box = reading.transform_of(legend).rect(Rect(0, 0, 100, 100))
   lines = lettering.all(rules.replace(legend, "") + reading.group(puzzle, "id=\"help\""))
-  expect lines.all(line => line.left >= F64(legend_right + 20))
+  expect lines.all(line => line.box.left >= legend_box.right + 20.0)
 }
 
 test "no text on either page overlaps another, or comes within 10 mm of an edge" {

@@ -1,12 +1,15 @@
+import ./geometry { Rect }
 import ./maker { Made }
 import ./marks
 import ./poses { Pose }
-import ./reading { group }
+import ./reading { group, transform_of }
 import ./samples
 import ./solver { Reason }
 
-// The sample thumbprint beside the rules is the highest thing under the grid.
-fn legend_top(svg: Str) -> Int { reading.translation(group(svg, "id=\"rules\"")).1 }
+// Where the grid is on the page.
+fn grid_box(block: Block, svg: Str) -> Rect {
+  transform_of(group(svg, "id=\"mold\"")).rect(Rect(0, 0, block.width * 100, block.height * 100))
+}
 
 fn expect_faithful(made: Made) {
   (order, block, puzzle) = (made.order, made.block, made.mold.puzzle)
@@ -25,12 +28,12 @@ fn expect_faithful(made: Made) {
   expect reading.texts(mold.cut_text("url(#watercolor)").0) == letters + numbers
 
   // The grid and its labels are on the paper, between the story and the rules, and a square is at
-  // least 12 mm wide.
-  (left, top) = reading.translation(mold)
-  size = reading.square_size(mold)
+  // least 12 mm wide. The sample thumbprint beside the rules is the highest thing under the grid.
+  size = transform_of(mold).square_size()
   expect size >= 120
-  expect left - size / 2 >= 100 and left + size * block.width <= 2000
-  expect top - size / 2 >= 470 and top + size * block.height + 35 <= legend_top(svg)
+  box = grid_box(block, svg)
+  expect box.is_in(Rect(100 + size / 2, 470 + size / 2, 2000, 2970))
+  expect box.bottom + 35.0 <= transform_of(group(svg, "id=\"rules\"")).origin.y
 }
 
 test "the page shows just the puzzle's clay and thumbprints" {
@@ -94,14 +97,13 @@ test "a page gives its own hint command, and a sample mark that gives nothing aw
 test "the lines below the grid are clear of it, of each other and of the sheet's edge" {
   made = samples.each_one().made()
   svg = draw(made.order, made.block, made.mold.puzzle)
-  mold = group(svg, "id=\"mold\"")
-  var floor = reading.translation(mold).1 + reading.square_size(mold) * made.block.height + 40
+  var floor = grid_box(made.block, svg).bottom + 40.0
   for line in reading.after_each(reading.between(svg, "id=\"rules\"", "</svg>"), "<text x=") {
     baseline = reading.number(reading.attribute(line, "y"))
     size = reading.number(reading.attribute(line, "font-size"))
-    expect size >= 39 and baseline - size >= floor
-    floor = baseline + size / 4
+    expect size >= 39 and F64(baseline - size) >= floor
+    floor = F64(baseline + size / 4)
   }
 
-  expect 2700 < floor <= 2870
+  expect 2700.0 < floor <= 2870.0
 }

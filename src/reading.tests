@@ -1,4 +1,5 @@
 // Reads a drawing back, as a person would read it off the page.
+import ./geometry { Dot, Transform, amount }
 import ./grid { Direction, Square, Squares }
 import ./puzzle { Thumbprint }
 
@@ -13,34 +14,21 @@ pub fn after_each(text: Str, mark: Str) -> List<Str> { copy text.split_text(mark
 
 pub fn number(text: Str) -> Int { text.to_int() else panic("{text} isn't a number") }
 
-fn rounded(amount: F64) -> Int { amount.round().to_int() else panic("{amount} is too large") }
-
-fn square_at(x: Str, y: Str) -> Square {
-  Square { x: number(x).floor_div(100), y: number(y).floor_div(100) }
+// The square that a tag's x and y are in.
+fn square_of(tag: Str) -> Square {
+  Dot { x: amount(attribute(tag, "x")), y: amount(attribute(tag, "y")) }.square()
 }
 
-// The two numbers of the first `translate`.
-pub fn translation(svg: Str) -> (Int, Int) {
-  place = between(svg, "translate(", ")").words().list()
-  (number(place[0]), number(place[1]))
-}
-
-// How wide the first `scale` makes a square.
-pub fn square_size(svg: Str) -> Int {
-  scale = between(svg, "scale(", ")").to_float() else panic("there's no scale")
-  rounded(scale * 100.0)
-}
+// The first transform in a drawing.
+pub fn transform_of(svg: Str) -> Transform { Transform.read(attribute(svg, "transform")) }
 
 pub fn washed_squares(svg: Str) -> Squares {
-  Squares.of(after_each(svg, "class=\"wash\"").map(rest => {
-    square_at(between(rest, " x=\"", "\""), between(rest, " y=\"", "\""))
-  }))
+  Squares.of(after_each(svg, "class=\"wash\"").map(rest => square_of(rest)))
 }
 
 // Each thumbprint, with the turn that's printed on it.
 pub fn thumbprints(svg: Str) -> List<(Int, Thumbprint)> {
   after_each(svg, "class=\"thumbprint\"").map(rest => {
-    place = between(rest, "translate(", ")").words().list()
     direction: Direction = match between(rest, "class=\"arrow\" transform=\"rotate(", ")") {
       "0" => :up
       "90" => :right
@@ -51,7 +39,7 @@ pub fn thumbprints(svg: Str) -> List<(Int, Thumbprint)> {
 
     size = number(between(between(rest, "class=\"size\"", "/text"), ">", "<"))
     turn = between(between(rest, "class=\"turn\"", "/text"), ">", "<")
-    print = Thumbprint { square: square_at(place[0], place[1]), size, direction }
+    print = Thumbprint { square: transform_of(rest).origin.square(), size, direction }
     (number(turn[..turn.size - 2]), print)
   })
 }
@@ -77,22 +65,50 @@ pub fn attribute(tag: Str, name: Str) -> Text {
 
 // Each piece of text, with the square that it's written in.
 pub fn texts(svg: Str) -> List<(Square, Text)> {
-  after_each(svg, "<text").map(rest => {
-    (square_at(attribute(rest, "x"), attribute(rest, "y")), "{between(rest, ">", "<")}")
-  })
+  after_each(svg, "<text").map(rest => (square_of(rest), "{between(rest, ">", "<")}"))
 }
 
-pub data Dot { x: Int, y: Int }
+// `tags` has those of the groups around it, from the outermost in, and then its own.
+pub data Element { tags: List<Str>, content: Str }
 
-// The dot that's so many tenths of the way along a Bézier curve, or a line.
-fn along(controls: [Dot], tenths: Int) -> Dot {
+// Each element of this kind, such as "text".
+pub fn elements(svg: Str, kind: Str) -> List<Element> {
+  var groups = List<Str>(), found = List<Element>()
+  for stretch in svg.split('<') {
+    (tag, some(content)) = stretch.cut('>') else continue
+    name = tag.cut(' ').0
+    if name == kind { found.push(Element { tags: groups + [tag], content }) }
+    if name == "g" { groups.push(tag) }
+    if name == "/g" { _ = groups.pop() }
+  }
+
+  found
+}
+
+// An attribute of the innermost tag that has it.
+pub fn Element.inherited(self, name: Str) -> Text? {
+  attribute(try @tags.last_where(tag => tag.contains(" {name}=")), name)
+}
+
+// All that moves it: its own transform, and those of its groups.
+pub fn Element.transform(self) -> Transform {
+  var transform = Transform {}
+  for tag in @tags {
+    if tag.contains(" transform=") { transform = transform.around(transform_of(tag)) }
+  }
+
+  transform
+}
+
+// The dot that's this share of the way along a Bézier curve, or a line.
+fn along(controls: [Dot], share: F64) -> Dot {
   if controls.size == 1 { return controls[0] }
   nearer = List.filled_by(controls.size - 1, at => {
     (from, to) = (controls[at], controls[at + 1])
-    Dot { x: from.x + (to.x - from.x) * tenths / 10, y: from.y + (to.y - from.y) * tenths / 10 }
+    Dot { x: from.x + (to.x - from.x) * share, y: from.y + (to.y - from.y) * share }
   })
 
-  along(nearer, tenths)
+  along(nearer, share)
 }
 
 const path_commands = ascii_set("MLHVQCZ")
@@ -100,9 +116,9 @@ const path_commands = ascii_set("MLHVQCZ")
 // Dots along the strokes of some path data.
 fn dots_of(path: Str) -> List<Dot> {
   commands = path.bytes.filter(byte => path_commands.has(byte))
-  var dots = List<Dot>(), pen = Dot { x: 0, y: 0 }
+  var dots = List<Dot>(), pen = Dot { x: 0.0, y: 0.0 }
   for at, operands in path.split_in(path_commands).list()[1..] {
-    numbers = operands.words().map(word => number(word))
+    numbers = operands.words().map(word => amount(word))
     pairs = List.filled_by(numbers.size / 2, i => Dot { x: numbers[2 * i], y: numbers[2 * i + 1] })
     controls: List<Dot> = match commands[at] {
       'M' => pairs
@@ -111,81 +127,46 @@ fn dots_of(path: Str) -> List<Dot> {
       else => [pen] + pairs
     }
 
-    for tenths in 0..=10 { dots.push(along(controls, tenths)) }
-    pen = along(controls, 10)
+    for tenths in 0..=10 { dots.push(along(controls, F64(tenths) / 10.0)) }
+    pen = along(controls, 1.0)
   }
 
   dots
 }
 
-// Dots along the edges of all the paths in a drawing.
-pub fn edge_dots(svg: Str) -> List<Dot> {
-  after_each(svg, "<path").flat_map(path => dots_of(between(path, " d=\"", "\"")))
-}
-
-// Where a dot ends up after a tag's `rotate`, which has to give the point that it turns about.
-fn turned(dot: Dot, tag: Str) -> Dot {
-  if not tag.contains("rotate(") { return dot }
-  [degrees, x, y] = between(tag, "rotate(", ")").words().map(word => number(word))
-    else panic("there aren't three numbers")
-  (angle, dx, dy) = (F64(degrees).to_radians(), F64(dot.x - x), F64(dot.y - y))
-  Dot {
-    x: x + rounded(dx * angle.cos() - dy * angle.sin()),
-    y: y + rounded(dx * angle.sin() + dy * angle.cos()),
-  }
-}
-
-// Where a dot ends up, inside the groups with these tags.
-fn moved(dot: Dot, groups: [Str]) -> Dot {
-  tag = groups.last() else return dot
-  (dx, dy) = translation(tag)
-  Dot { x, y } = turned(dot, tag)
-  across = if tag.contains(") scale(-1 1)") { -x } else { x }
-  moved(Dot { x: across + dx, y: y + dy }, groups[..groups.size - 1])
-}
-
 // A ring of dots around each shape in a drawing.
 fn rings_of(svg: Str) -> List<List<Dot>> {
-  var groups = List<Str>(), rings = List<List<Dot>>()
-  for tag in svg.split('<') {
-    if tag.starts_with("g ") { groups.push(tag) }
-    if tag.starts_with("/g>") { _ = groups.pop() }
-    if not tag.starts_with("path ") { continue }
-    moves = groups.filter(it => it.contains("translate("))
-    for shape in after_each(between(tag, " d=\"", "\""), "M") {
-      rings.push(dots_of("M{shape}").map(dot => moved(dot, moves)))
-    }
-  }
-
-  rings
+  elements(svg, "path").flat_map(path => {
+    transform = path.transform()
+    strokes = path.inherited("d") else panic("a path has no data")
+    after_each(strokes, "M").map(shape => dots_of("M{shape}").map(dot => transform.dot(dot)))
+  })
 }
 
 // Dots along the edges of a drawing's shapes, where they end up.
 pub fn outline_dots(svg: Str) -> List<Dot> { rings_of(svg).flat_map(ring => ring) }
 
 // The dots that a drawing covers, of those whose x and y are both among the probes.
-fn covered_dots(svg: Str, probes: [Int]) -> Set<Dot> {
-  var dots = Set<Dot>()
+fn covered_dots(svg: Str, probes: [Int]) -> List<Dot> {
+  var covered = Set<(Int, Int)>()
   for ring in rings_of(svg) {
     for y in probes {
-      var crossings = List<Int>()
+      var crossings = List<F64>()
       for at, from in ring {
         to = ring[(at + 1) % ring.size]
-        if (from.y <= y) == (to.y <= y) { continue }
-        crossings.push(from.x + (to.x - from.x) * (y - from.y) / (to.y - from.y))
+        if (from.y <= F64(y)) == (to.y <= F64(y)) { continue }
+        crossings.push(from.x + (to.x - from.x) * (F64(y) - from.y) / (to.y - from.y))
       }
 
       if crossings.is_empty() { continue }
       for x in probes {
-        if crossings.count(it => it <= x) % 2 == 1 { dots.add(Dot { x, y }) }
+        if crossings.count(it => it <= F64(x)) % 2 == 1 { covered.add((x, y)) }
       }
     }
   }
 
-  dots
+  covered.map(((x, y)) => Dot { x: F64(x), y: F64(y) })
 }
-
-fn Dot.square(self) -> Square { Square { x: @x / 100, y: @y / 100 } }
 
 // The squares whose middle half a drawing is on. It's drawn freehand, so clipping a square's edge
 // doesn't count.

@@ -1,31 +1,27 @@
+import ./geometry { Rect }
 import ./maker { Order }
 import ./poses { Pose }
 
-fn overlap(a: Bounds, b: Bounds) -> Bool {
-  a.left < b.right and b.left < a.right and a.top < b.bottom and b.top < a.bottom
-}
-
-fn box_of(square: Square, shift: Point, room: Int) -> Bounds {
-  (x, y) = (square.x * 100 + shift.x, square.y * 100 + shift.y)
-  Bounds { left: x - room, top: y - room, right: x + 100 + room, bottom: y + 100 + room }
+fn boxes_of(squares: Squares, shift: Point) -> List<Rect> {
+  moved = geometry.translation(F64(shift.x), F64(shift.y))
+  squares.list().map(square => moved.rect(Rect.of(square)))
 }
 
 test "pieces go their own way, and lie clear of each other, the hollow and the hoofprints" {
   set_time_limit(120s)
   made = maker.make(Order { number: 3, grade: :easy, pose: each(Pose.all) })
   Scatter { shifts, gate, bounds } = lay_out(made.block, made.mold)
-  lane = Bounds { left: gate.x - 100, top: gate.y, right: gate.x + 100, bottom: 100_000 }
-  var others = made.block.buffalo().list().map(square => box_of(square, Point { x: 0, y: 0 }, 50))
+  lane = Rect(gate.x - 100, gate.y, gate.x + 100, 100_000)
+  var others = boxes_of(made.block.buffalo(), Point { x: 0, y: 0 })
   for turn, piece in made.mold.pieces {
     (shift, direction) = (shifts[turn], made.mold.puzzle.thumbprints[turn].direction)
     expect shift.x * direction.dx + shift.y * direction.dy >= 100
-    for square in piece.list() {
-      box = box_of(square, shift, 0)
-      expect not overlap(box, lane) and not others.any(other => overlap(box, other))
-      expect bounds.left <= box.left and box.right <= bounds.right
-      expect bounds.top <= box.top and box.bottom <= bounds.bottom
+    boxes = boxes_of(piece, shift)
+    for box in boxes {
+      expect not box.overlaps(lane) and others.all(other => box.gap_to(other) >= 50.0)
+      expect box.is_in(Rect(bounds.left, bounds.top, bounds.right, bounds.bottom))
     }
 
-    others.append(piece.list().map(square => box_of(square, shift, 50)))
+    others.append(boxes)
   }
 }
