@@ -1,45 +1,41 @@
-import ./geometry { Dot, Rect, Transform }
+import ./geometry { Dot, Rect }
 import ./lettering
 import ./maker { Order }
 import ./poses { Block, Pose }
 import ./reading { after_each, between, group, transform_of }
 import ./samples
 
-fn boxes_of(squares: Squares, transform: Transform) -> List<Rect> {
-  squares.list().map(square => transform.rect(Rect.of(square)))
+fn scene_of(svg: Str) -> Str { group(svg, "id=\"scene\"") }
+fn pieces_of(svg: Str) -> List<Str> { after_each(scene_of(svg), "class=\"piece\"") }
+fn key_of(svg: Str) -> Str { group(svg, "id=\"key\"") }
+fn bank_of(svg: Str) -> Str { group(svg, "id=\"bank\"") }
+
+fn square_size(drawing: Str) -> Int { transform_of(drawing).square_size() }
+
+fn key_grid(block: Block, svg: Str) -> Rect {
+  transform_of(key_of(svg)).grid(block.width, block.height)
 }
 
-// Returns the room that the key takes up, with its letters, its numbers and its heading.
-fn expect_faithful_key(made: Made, svg: Str) -> Rect {
-  key_svg = group(svg, "id=\"key\"")
-  thumbprints = made.mold.puzzle.thumbprints
-  letters =
-    List.filled_by(made.block.width, x => (Square { x, y: -1 }, "{"ABCDEFGHIJKLMNOP"[x..x + 1]}"))
-  numbers = List.filled_by(made.block.height, y => (Square { x: -1, y }, "{y + 1}"))
-  turns = List.filled_by(thumbprints.size, turn => (thumbprints[turn].square, "{turn + 1}"))
-  expect reading.texts(key_svg) == letters + numbers + turns
-  expect reading.drawn_squares(group(key_svg, "url(#clay)")) == made.mold.puzzle.buffalo
+// The baseline of the text that follows the key.
+fn key_heading_y(svg: Str) -> F64 {
+  geometry.amount(reading.attribute(svg.cut_text(key_of(svg)).1 else "", "y"))
+}
 
-  size = transform_of(key_svg).square_size()
-  expect size >= 60
-  expect reading.number(reading.attribute(key_svg, "font-size")) * size >= 25 * 100
-
-  grid_box = transform_of(key_svg).rect(Rect(0, 0, made.block.width * 100, made.block.height * 100))
-  heading = reading.number(reading.attribute(svg.cut_text(key_svg).1 else "", "y"))
-  expect F64(heading + 10 + size * 3 / 4) <= grid_box.top
-  box = Rect { ..grid_box, left: grid_box.left - F64(size * 4 / 5), top: F64(heading - 34) }
-  expect 100.0 <= box.left and grid_box.is_in(Rect(100, 2100, 2000, 2800))
-  box
+// The room that the key takes up, with its letters, its numbers and its heading.
+fn key_room(block: Block, svg: Str) -> Rect {
+  box = key_grid(block, svg)
+  numbers_width = F64(square_size(key_of(svg)) * 4 / 5)
+  Rect { ..box, left: box.left - numbers_width, top: key_heading_y(svg) - 34.0 }
 }
 
 // The turn is in type of at least 2.5 mm, inside one of the piece's squares that has no thumbprint.
-fn expect_legible_turn(piece_svg: Str, square_size: Int) {
+fn expect_legible_turn(piece_svg: Str, size: Int) {
   print = transform_of(group(piece_svg, "class=\"thumbprint\""))
   tag = between(piece_svg, "class=\"turn\"", "</text>")
   [x, y, font_size, length] = ["x", "y", "font-size", "textLength"].map(
     name => reading.number(reading.attribute(tag, name))
   ) else panic("there aren't four numbers")
-  expect font_size * square_size >= 25 * 100
+  expect font_size * size >= 25 * 100
 
   square = print.dot(Dot { x: F64(x), y: F64(y) }).square()
   expect reading.washed_squares(piece_svg).has(square) and square != print.origin.square()
@@ -47,57 +43,102 @@ fn expect_legible_turn(piece_svg: Str, square_size: Int) {
   expect box.margin_in(Rect.of(square)) >= 5.0
 }
 
-fn expect_faithful(made: Made) {
-  svg = draw(made)
-  scene = between(svg, "id=\"scene\"", "id=\"bank\"")
-  pieces = after_each(scene, "class=\"piece\"")
-  expect pieces.map(piece => reading.washed_squares(piece)) == made.mold.pieces
+fn expect_pieces(mold: Mold, svg: Str) {
+  pieces = pieces_of(svg)
+  expect pieces.map(piece => reading.washed_squares(piece)) == mold.pieces
   for turn, piece in pieces {
-    expect reading.thumbprints(piece) == [(turn + 1, made.mold.puzzle.thumbprints[turn])]
-    expect reading.attribute(piece, "d") == paint.outline(made.mold.pieces[turn], 0, 12)
-    expect_legible_turn(piece, transform_of(scene).square_size())
+    expect reading.thumbprints(piece) == [(turn + 1, mold.puzzle.thumbprints[turn])]
+    expect reading.attribute(piece, "d") == paint.outline(mold.pieces[turn], 0, 12)
+    expect_legible_turn(piece, square_size(scene_of(svg)))
   }
+}
 
-  expect svg.contains(">No. {made.order.number} · {made.order.grade} · {made.order.pose}</text>")
-  key_box = expect_faithful_key(made, svg)
+fn expect_caption(order: Order, svg: Str) {
+  expect svg.contains(">No. {order.number} · {order.grade} · {order.pose}</text>")
+}
 
-  expect after_each(svg, "class=\"seam\"").map(seam => "{between(seam, "d=\"", "\"")}")
+fn expect_key_shows_answer(made: Made, svg: Str) {
+  thumbprints = made.mold.puzzle.thumbprints
+  turns = List.filled_by(thumbprints.size, turn => (thumbprints[turn].square, "{turn + 1}"))
+  labels = reading.grid_labels(made.block.width, made.block.height)
+  expect reading.texts(key_of(svg)) == labels + turns
+  expect reading.drawn_squares(group(key_of(svg), "url(#clay)")) == made.mold.puzzle.buffalo
+  expect after_each(svg, "class=\"seam\"").map(seam => reading.attribute(seam, "d"))
     == made.mold.pieces.map(piece => paint.outline(piece, 0, 0))
+}
 
-  // The hollow is the buffalo's shape, and each piece lies at least 2 mm from it and the others.
-  hollow = reading.drawn_squares(group(scene, "url(#hollow)"))
-  expect hollow == made.mold.puzzle.buffalo
-  var squares = boxes_of(hollow, transform_of(scene))
-  for piece in pieces {
-    boxes = boxes_of(reading.washed_squares(piece), transform_of(scene).around(transform_of(piece)))
-    for box in boxes { expect squares.all(other => box.gap_to(other) >= 20.0) }
-    squares.append(boxes)
-  }
+// Its squares are at least 6 mm wide and its letters 2.5 mm, and it's at the foot of the sheet.
+fn expect_legible_key(block: Block, svg: Str) {
+  size = square_size(key_of(svg))
+  expect size >= 60
+  expect reading.number(reading.attribute(key_of(svg), "font-size")) * size >= 25 * 100
 
-  for square in squares {
-    expect square.is_in(Rect(100, 350, 2000, 2100)) and square.bottom + 20.0 <= key_box.top
-  }
+  box = key_grid(block, svg)
+  expect key_heading_y(svg) + F64(10 + size * 3 / 4) <= box.top
+  expect box.is_in(Rect(100, 2100, 2000, 2800)) and key_room(block, svg).left >= 100.0
+}
 
-  // The hoofprints keep off the hollow and the pieces, pass to one side of the key, and end at the
-  // water.
-  radius = F64(transform_of(scene).square_size() / 3)
-  prints = after_each(svg, "class=\"hoofprint\"").map(print => transform_of(print).origin)
-  bank = group(svg, "id=\"bank\"")
-  expect reading.attribute(bank, "transform")
-    == (if made.block.is_mirrored { "translate(2100 0) scale(-1 1)" } else { "scale(1)" })
-  for print in prints {
-    middle = Rect.at(transform_of(bank).dot(print))
-    for box in squares + [Rect { ..key_box, top: 0.0, bottom: 2970.0 }] {
-      expect middle.gap_to(box) > radius
+// Where each square is on the page: first for the hollow, and then for each piece.
+fn scattered_squares(hollow: Squares, svg: Str) -> List<List<Rect>> {
+  placed = transform_of(scene_of(svg))
+  pieces = pieces_of(svg).map(piece => {
+    placed.around(transform_of(piece)).squares(reading.washed_squares(piece))
+  })
+
+  [placed.squares(hollow)] + pieces
+}
+
+// Each part lies at least 2 mm from the others and from the key, and below the caption.
+fn expect_parts_apart(parts: [List<Rect>], key_box: Rect) {
+  for at, boxes in parts {
+    for box in boxes {
+      expect parts[..at].all(others => others.all(other => box.gap_to(other) >= 20.0))
+      expect box.is_in(Rect(100, 350, 2000, 2100)) and box.bottom + 20.0 <= key_box.top
     }
+  }
+}
+
+// The hoofprints keep off the hollow and the pieces, pass to one side of the key, and end at the
+// water.
+fn expect_clear_hoofprints(svg: Str, parts: [List<Rect>], key_box: Rect) {
+  radius = F64(square_size(scene_of(svg)) / 3)
+  obstacles = parts.flat_map(boxes => boxes) + [Rect { ..key_box, top: 0.0, bottom: 2970.0 }]
+  facing = transform_of(bank_of(svg))
+  prints = after_each(svg, "class=\"hoofprint\"").map(print => transform_of(print).origin)
+  for print in prints {
+    middle = Rect.at(facing.dot(print))
+    for obstacle in obstacles { expect middle.gap_to(obstacle) > radius }
   }
 
   expect prints.last() is some(last) and 450.0 < last.x < 750.0 and last.y > 2340.0
+}
 
-  // The key is on dry land, though the river's filter moves its edge by up to 2.3 mm.
+// The river is on the side that the buffalo faces. The key is on dry land, though the river's
+// filter moves its edge by up to 2.3 mm.
+fn expect_river(block: Block, svg: Str, key_box: Rect) {
+  expect reading.attribute(bank_of(svg), "transform")
+    == (if block.is_mirrored { "translate(2100 0) scale(-1 1)" } else { "scale(1)" })
+
+  facing = transform_of(bank_of(svg))
   for dot in reading.outline_dots(group(svg, "id=\"river\"")) {
-    expect Rect.at(transform_of(bank).dot(dot)).gap_to(key_box) >= 30.0
+    expect Rect.at(facing.dot(dot)).gap_to(key_box) >= 30.0
   }
+}
+
+fn expect_faithful(made: Made) {
+  svg = draw(made)
+  expect_caption(made.order, svg)
+  expect_pieces(made.mold, svg)
+  expect_key_shows_answer(made, svg)
+  expect_legible_key(made.block, svg)
+
+  hollow = reading.drawn_squares(group(scene_of(svg), "url(#hollow)"))
+  expect hollow == made.mold.puzzle.buffalo
+
+  (parts, key_box) = (scattered_squares(hollow, svg), key_room(made.block, svg))
+  expect_parts_apart(parts, key_box)
+  expect_clear_hoofprints(svg, parts, key_box)
+  expect_river(made.block, svg, key_box)
 }
 
 test "the page shows the answer, and nothing on it is drawn over a piece" {

@@ -1,5 +1,5 @@
 // The page tests' own geometry: where an SVG transform puts things, and how far apart they lie.
-import ./grid { Square }
+import ./grid { Square, Squares }
 
 pub fn amount(text: Str) -> F64 { text.to_float() else panic("{text} isn't a number") }
 
@@ -66,6 +66,16 @@ pub fn Transform.rect(self, rect: Rect) -> Rect {
   first = @dot(Dot { x: rect.left, y: rect.top })
   last = @dot(Dot { x: rect.right, y: rect.bottom })
   Rect { left: first.x, top: first.y, right: last.x, bottom: last.y }
+}
+
+// Where each of a drawing's squares ends up.
+pub fn Transform.squares(self, squares: Squares) -> List<Rect> {
+  squares.list().map(square => @rect(Rect.of(square)))
+}
+
+// Where a whole grid of squares ends up.
+pub fn Transform.grid(self, width: Int, height: Int) -> Rect {
+  @rect(Rect(0, 0, width * 100, height * 100))
 }
 
 // How wide it makes a square.

@@ -1,5 +1,4 @@
 import ./answer_page
-import ./geometry { Rect }
 import ./lettering
 import ./maker { Made, Number }
 import ./poses { Pose }
@@ -38,7 +37,7 @@ fn expect_clear_text(made: Made) {
   // The lines under the grid keep to the right of the sample thumbprint.
   rules = reading.group(puzzle, "id=\"rules\"")
   legend = reading.group(rules, "translate(")
-  legend_box = reading.transform_of(legend).rect(Rect(0, 0, 100, 100))
+  legend_box = reading.transform_of(legend).grid(1, 1)
   lines = lettering.all(rules.replace(legend, "") + reading.group(puzzle, "id=\"help\""))
   expect lines.all(line => line.box.left >= legend_box.right + 20.0)
 }

@@ -8,7 +8,7 @@ import ./solver { Reason }
 
 // Where the grid is on the page.
 fn grid_box(block: Block, svg: Str) -> Rect {
-  transform_of(group(svg, "id=\"mold\"")).rect(Rect(0, 0, block.width * 100, block.height * 100))
+  transform_of(group(svg, "id=\"mold\"")).grid(block.width, block.height)
 }
 
 fn expect_faithful(made: Made) {
@@ -22,10 +22,8 @@ fn expect_faithful(made: Made) {
   expect svg.contains(">No. {order.number} · {order.grade} · {order.pose}</text>")
 
   // `explain` names squares by these.
-  letters =
-    List.filled_by(block.width, x => (Square { x, y: -1 }, "{"ABCDEFGHIJKLMNOP"[x..x + 1]}"))
-  numbers = List.filled_by(block.height, y => (Square { x: -1, y }, "{y + 1}"))
-  expect reading.texts(mold.cut_text("url(#watercolor)").0) == letters + numbers
+  expect reading.texts(mold.cut_text("url(#watercolor)").0)
+    == reading.grid_labels(block.width, block.height)
 
   // The grid and its labels are on the paper, between the story and the rules, and a square is at
   // least 12 mm wide. The sample thumbprint beside the rules is the highest thing under the grid.

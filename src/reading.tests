@@ -68,6 +68,12 @@ pub fn texts(svg: Str) -> List<(Square, Text)> {
   after_each(svg, "<text").map(rest => (square_of(rest), "{between(rest, ">", "<")}"))
 }
 
+// What `texts` should find around a grid: a letter over each column, and a number beside each row.
+pub fn grid_labels(width: Int, height: Int) -> List<(Square, Text)> {
+  letters = List.filled_by(width, x => (Square { x, y: -1 }, "{"ABCDEFGHIJKLMNOP"[x..x + 1]}"))
+  letters + List.filled_by(height, y => (Square { x: -1, y }, "{y + 1}"))
+}
+
 // `tags` has those of the groups around it, from the outermost in, and then its own.
 pub data Element { tags: List<Str>, content: Str }
 
