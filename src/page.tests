@@ -11,18 +11,6 @@ fn renumbered(sample: Sample, number: Number) -> Made {
   Sample { ..sample, order: Order { ..sample.order, number } }.made()
 }
 
-test "in DejaVu Serif, the rules and the longest hint command end 10 mm from the edge" {
-  made = renumbered(samples.named(1, :medium, :sleeping), Int.max_value())
-  start = each(
-    "Each piece is joined",
-    "On its turn",
-    "Stuck? Run: buffalo hint 9223372036854775807 --grade medium --pose sleeping",
-  )
-  lines = lettering.all(puzzle_page.draw(made.order, made.block, made.mold.puzzle))
-  line = lines.first_where(it => it.text.starts_with(start)) else panic("there's no such line")
-  expect line.margin() >= 10.0
-}
-
 fn expect_clear_text(made: Made) {
   puzzle = puzzle_page.draw(made.order, made.block, made.mold.puzzle)
   for svg in [puzzle, answer_page.draw(made)] {
@@ -40,6 +28,13 @@ fn expect_clear_text(made: Made) {
   legend_box = reading.transform_of(legend).grid(1, 1)
   lines = lettering.all(rules.replace(legend, "") + reading.group(puzzle, "id=\"help\""))
   expect lines.all(line => line.box.left >= legend_box.right + 20.0)
+
+  // The longest of them are there in full, so that their margins were measured.
+  Order { number, grade, pose } = made.order
+  command = "Stuck? Run: buffalo hint {number} --grade {grade} --pose {pose}"
+  for start in ["Each piece is joined", "On its turn", command] {
+    expect lines.any(line => line.text.starts_with(start))
+  }
 }
 
 test "no text on either page overlaps another, or comes within 10 mm of an edge" {

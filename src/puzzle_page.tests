@@ -47,17 +47,6 @@ fn rules_of(made: Made) -> Text {
   lines.map(line => reading.between(line, ">", "<")).join(" ").replace("&#39;", "'")
 }
 
-test "a hard page says to look for a square that no piece can get" {
-  expect rules_of(samples.named(1, :hard, :standing).made())
-    .contains("a square that no piece can get")
-}
-
-test "a medium page says to look for clay that only later pieces can get" {
-  made = samples.with_later_clay().made()
-  expect made.working.steps.any(step => step.reason is :behind_later_clay)
-  expect rules_of(made).contains("only later pieces can get")
-}
-
 // What a person has to be told to look for. The easy reasons come straight from the rules.
 fn phrases_for(reason: Reason) -> List<Text> {
   match reason {

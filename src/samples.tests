@@ -48,8 +48,11 @@ pub fn each_one() -> Sample { for_order(each(all.map(sample => sample.order))) }
 // The most crowded answer page that has been found.
 pub fn most_crowded() -> Sample { named(1041, :hard, :standing) }
 
-// A medium one that needs the clay that only later pieces can get.
 pub fn with_later_clay() -> Sample { named(570, :medium, :resting) }
+
+test "a medium sample needs the clay that only later pieces can get" {
+  expect with_later_clay().made().working.steps.any(step => step.reason is :behind_later_clay)
+}
 
 // No. 1 of each grade and pose, and the two rare ones above, in any order.
 const all: List<Sample> = [
