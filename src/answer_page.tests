@@ -141,21 +141,24 @@ fn expect_faithful(made: Made) {
   expect_river(made.block, svg, key_box)
 }
 
-test "the page shows the answer, and nothing on it is drawn over a piece" {
+test "the answer page of each pose shows the answer, and nothing is drawn over a piece" {
   set_time_limit(120s)
   expect_faithful(maker.make(Order { number: each(2, 5), grade: :easy, pose: each(Pose.all) }))
 }
 
-test "so does the page of each grade and pose, and the most crowded one" {
+test "each sample's answer page, even the most crowded, shows the answer with nothing overlapping" {
   expect_faithful(samples.each_one().made())
 }
 
-test "and so does the page of any number" (number: maker.Number, pose: Pose) {
+test "any number's answer page shows the answer with nothing overlapping" (
+  number: maker.Number,
+  pose: Pose,
+) {
   set_time_limit(120s)
   expect_faithful(maker.make(Order { number, grade: :easy, pose }))
 }
 
-test "and so does one whose hoofprints would start above the key, if it were centered" {
+test "hoofprints pass the key, even where a centered scene would start them above it" {
   set_time_limit(120s)
   expect_faithful(maker.make(Order { number: each(191, 755), grade: :easy, pose: :sleeping }))
 }
@@ -173,7 +176,7 @@ test "a turn of two digits in the key is clear of the muzzle beside it" {
   expect crossed_texts(made.block, key(made).xml()) == []
 }
 
-test "so is a turn on any square of clay, and it keeps inside the seams" {
+test "a turn on any square of the key is clear of the buffalo, and keeps inside the seams" {
   sample = samples.each_one().made()
   block = Block { ..sample.block, is_mirrored: each(false, true) }
   turn = each(8, 19)

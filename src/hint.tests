@@ -46,7 +46,7 @@ test "following hints from a blank page finishes the puzzle" {
   expect made.working.steps.first_where(step => not step.takes.is_empty()) == taken[0]
 }
 
-test "so it does from right marks that are dotted about" {
+test "following hints from right marks that are dotted about finishes the puzzle" {
   sample = samples.each_one()
   made = sample.made()
   var rng = random.new(sample.order.number)

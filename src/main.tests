@@ -222,7 +222,8 @@ test "whatever is in a mark, it's quoted as typed, on one line" (typed: Typed) w
   expect_shown(typed)
 }
 
-test "so is a mark with all of ASCII, with other line breaks, or of great length" with scenarios {
+test "a mark with all of ASCII, with other line breaks or of great length is quoted as typed"
+    with scenarios {
   ascii = List.filled_by(127, at => "{Char(u8(at + 1))}").join("")
   expect_shown(each(ascii, "é\u{85}\u{2028}\u{202e}", `\x0a"`.repeat(1000)))
 }
@@ -300,7 +301,7 @@ test "a hint for the wrong pose or grade says which puzzle it checked" with scen
   expect_hint(arguments, lines)
 }
 
-test "so does the complaint about a mark that it refuses" with scenarios {
+test "the complaint about a mark says which puzzle it was checked against" with scenarios {
   set_time_limit(120s)
   (mark, complaint) =
     each(("4:A2-E2", "includes a square that isn't clay"), ("15:L9,M9", "names no piece"))

@@ -66,6 +66,6 @@ test "a rectangle is read whole, or refused for any square that isn't clay" (
   }
 }
 
-test "no text makes it panic" (start: Text, rest: Text) {
+test "no text makes the reader of marks panic" (start: Text, rest: Text) {
   _ = read(sample_puzzle(), [each("", "1:", "1:A1-") + start + rest]) catch BadMark(_) { [] }
 }

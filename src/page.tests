@@ -42,7 +42,10 @@ test "no text on either page overlaps another, or comes within 10 mm of an edge"
   expect_clear_text(renumbered(samples.each_one(), each(0, Int.max_value())))
 }
 
-test "nor does it for any number" (number: Number, pose: Pose) {
+test "any number's pages keep their text apart, and 10 mm from each edge" (
+  number: Number,
+  pose: Pose,
+) {
   set_time_limit(120s)
   expect_clear_text(maker.make(Order { number, grade: :easy, pose }))
 }

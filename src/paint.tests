@@ -49,7 +49,7 @@ test "a soft gray pencil shows clearly on the darkest square" {
   expect (luminance(darkest) + 0.05) / (luminance([90.0, 90.0, 90.0]) + 0.05) >= 4.5
 }
 
-test "no square is painted more strongly than that" (seed: Int) {
+test "no square is painted more strongly than the strongest wash and puddle" (seed: Int) {
   var rng = random.new(seed)
   markup = washes(Squares.rectangle(3, 2), edit rng)
   strengths = markup.text().split_text("opacity=\"").list()[1..].map(rest => rest[..4].to_float())

@@ -34,12 +34,14 @@ fn expect_faithful(made: Made) {
   expect box.bottom + 35.0 <= transform_of(group(svg, "id=\"rules\"")).origin.y
 }
 
-test "the page shows just the puzzle's clay and thumbprints" {
+test "the puzzle page of each pose shows just its clay and thumbprints" {
   set_time_limit(120s)
   expect_faithful(maker.make(Order { number: 2, grade: :easy, pose: each(Pose.all) }))
 }
 
-test "so does the page of each grade and pose" { expect_faithful(samples.each_one().made()) }
+test "each sample's puzzle page shows just its clay and thumbprints" {
+  expect_faithful(samples.each_one().made())
+}
 
 fn rules_of(made: Made) -> Text {
   svg = draw(made.order, made.block, made.mold.puzzle)

@@ -23,7 +23,7 @@ test "a step names its piece and its squares" {
   expect said(:few_shapes, "+-") == "{opening} all have A1, and none has B1."
 }
 
-test "each other reason has its own sentence, which names the right squares" {
+test "each reason has its own sentence, which names the right squares" {
   expect said(:strikes_buffalo, "-") is none
   expect said(:just_enough, "+-") == "The 2nd piece has just enough room, so it takes A1."
   expect said(:one_way, "+-") == "From its thumbprint, the 2nd piece can only grow into A1."
@@ -91,13 +91,13 @@ test "following a walkthrough pencils in the whole answer, and its table agrees"
   }
 }
 
-test "a sentence gives the whole of its reason" {
+test "a sentence about the one way to grow says that it's from the thumbprint" {
   // The piece also holds C2, which isn't joined on yet, and which could grow into D2.
   expect walkthrough(samples.named(1, :easy, :standing).made())
     .contains("From its thumbprint, the 9th piece can only grow into C1.")
 }
 
-test "so does one that drops a shape for stranding a square" {
+test "a sentence that drops a shape for stranding a square says so" {
   // Both of the piece's shapes leave each other piece room, but the one with L4 strands a square.
   expect walkthrough(samples.named(1, :hard, :standing).made())
     .contains("the others room, and no square out of their reach, all have L5, and none has L4.")
@@ -155,7 +155,7 @@ test "each sentence follows from the ones before it, by the reason that it gives
   expect leaps(Paper(made.mold.puzzle), made.working.steps.filter_map(step => describe(step))) == []
 }
 
-test "so it does in small molds, which use every kind of reason" {
+test "in small molds, which use every kind of reason, each sentence follows from earlier ones" {
   set_time_limit(120s)
   var used = Set<Reason>()
   for seed in 0..1000 {
@@ -234,7 +234,7 @@ test "a hint has no step to take on trust, and none to spare" {
   _ = follow_hints(mold.puzzle, sample.order.grade, marked)
 }
 
-test "nor has it in small molds, whose hints use all but the rarest kind of sentence" {
+test "in small molds, a hint has no step to take on trust, and none to spare" {
   set_time_limit(120s)
   var rng = random.new(0), used = Set<Reason>()
   for seed in 0..1000 {
@@ -248,17 +248,18 @@ test "nor has it in small molds, whose hints use all but the rarest kind of sent
     }
   }
 
+  // These hints use all but the rarest kind of sentence.
   expect Reason.all.filter(reason => not used.has(reason))
     == [:strikes_buffalo, :too_far, :behind_later_clay]
 }
 
-test "nor when it needs clay that only later pieces can get" {
+test "a hint about clay that only later pieces can get has no leap, and no step to spare" {
   puzzle = samples.with_later_clay().mold().puzzle
   hints = follow_hints(puzzle, :medium, List.filled(puzzle.thumbprints.size, Squares()))
   expect hints.any(hint => hint.lead_up.any(line => line.step.reason is :behind_later_clay))
 }
 
-test "shapes are listed under an earlier step too" {
+test "a hint lists shapes under an earlier step, as well as under its last" {
   puzzle = samples.named(1, :hard, :walking).mold().puzzle
   hints = follow_hints(puzzle, :hard, List.filled(puzzle.thumbprints.size, Squares()))
   expect hints.any(hint => hint.lead_up.any(line => not line.shapes.is_empty()))
