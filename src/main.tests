@@ -6,26 +6,71 @@ import ./samples
 
 fn with_tool(scene: fn()) { scenarios.run(main, autostart: false, scene) }
 
+// The command line as a whole.
+
 test "unless a pose is chosen, the numbers go through four of them" (number: Number, grade: Grade) {
   expect order_for(number, grade, none).pose.name
     == ["standing", "walking", "resting", "sleeping"][number % 4]
 }
 
-const easy_walkthrough: Str = embed "walkthroughs/3-easy-sleeping.txt"
-const hard_walkthrough: Str = embed "walkthroughs/1-hard-curled.txt"
-
-test "explain gives the reasoning and then the answer" with scenarios {
-  set_time_limit(120s)
+test "a wrong command line is refused" with scenarios {
+  arguments = each(
+    "",
+    "explain",
+    "explain -1",
+    "explain 1 -g fiendish",
+    "explain 1 -p flying",
+    "hint",
+    "hint 1:A1",
+    "hint 1 -g fiendish",
+    "make",
+    "make out -c 0",
+  )
   with_tool(() => {
-    for (options, stdout) in [
-      ("3", easy_walkthrough),
-      ("3 --grade easy --pose sleeping", easy_walkthrough),
-      ("1 --grade hard --pose curled", hard_walkthrough),
-    ] {
-      expect run_command("explain {options}") == CommandResult { stdout }
-    }
+    result = run_command(arguments)
+    expect result.exit_code == 2 and result.stdout == "" and result.stderr != ""
   })
 }
+
+test "the help and the complaint about an unknown pose list all five" with scenarios {
+  names = "standing, walking, resting, sleeping, curled"
+  command = each("make", "explain", "hint")
+  with_tool(() => {
+    expect run_command("{command} --help").stdout.contains(names)
+    result = run_command("{command} 5 --pose coiled")
+    expect result.exit_code == 2 and result.stdout == "" and result.stderr.contains(names)
+  })
+}
+
+test "the number, grade and pose that were asked for decide both pages and the walkthrough"
+    with scenarios {
+  set_time_limit(120s)
+  made = samples.named(1, :medium, :resting).made()
+  with_tool(() => {
+    expect run_command("make out -n 1 -g medium -p resting").exit_code == 0
+    expect read_file("out/buffalo-1-medium-resting.svg")
+      == puzzle_page.draw(made.order, made.block, made.mold.puzzle)
+    expect read_file("out/buffalo-1-medium-resting-answer.svg") == answer_page.draw(made)
+    expect run_command("explain 1 -g medium -p resting").stdout == words.walkthrough(made)
+  })
+}
+
+test "a curled puzzle's pages are named and headed like the others" with scenarios {
+  set_time_limit(120s)
+  with_tool(() => {
+    expect run_command("make pages --number 5 --pose curled")
+      == CommandResult { stdout: "buffalo-5-easy-curled.svg\nbuffalo-5-easy-curled-answer.svg\n" }
+    expect read_file("pages/buffalo-5-easy-curled.svg") is some(puzzle)
+      and puzzle.contains(">No. 5 · easy · curled<")
+      and puzzle.contains("buffalo hint 5 --grade easy --pose curled<")
+    expect read_file("pages/buffalo-5-easy-curled-answer.svg") is some(answer)
+      and answer.contains(">No. 5 · easy · curled<")
+    expect run_command("explain 5 -p curled").stdout
+      .starts_with("Let the Buffalo Go · No. 5 · easy · curled\n")
+  })
+}
+
+// Saving pages, with `make`.
 
 test "make saves the pages of consecutive puzzles, and names them" with scenarios {
   set_time_limit(120s)
@@ -54,19 +99,6 @@ test "make refuses to count past the largest number" with scenarios {
   })
 }
 
-test "the number, grade and pose that were asked for decide both pages and the walkthrough"
-    with scenarios {
-  set_time_limit(120s)
-  made = samples.named(1, :medium, :resting).made()
-  with_tool(() => {
-    expect run_command("make out -n 1 -g medium -p resting").exit_code == 0
-    expect read_file("out/buffalo-1-medium-resting.svg")
-      == puzzle_page.draw(made.order, made.block, made.mold.puzzle)
-    expect read_file("out/buffalo-1-medium-resting-answer.svg") == answer_page.draw(made)
-    expect run_command("explain 1 -g medium -p resting").stdout == words.walkthrough(made)
-  })
-}
-
 test "a folder that can't be made is reported" with scenarios {
   with_tool(() => {
     write_file("taken", "a file")
@@ -75,29 +107,84 @@ test "a folder that can't be made is reported" with scenarios {
   })
 }
 
-test "a wrong command line is refused" with scenarios {
-  arguments = each(
-    "",
-    "explain",
-    "explain -1",
-    "explain 1 -g fiendish",
-    "explain 1 -p flying",
-    "hint",
-    "hint 1:A1",
-    "hint 1 -g fiendish",
-    "make",
-    "make out -c 0",
-  )
+// Walkthroughs, from `explain`.
+
+const easy_walkthrough: Str = embed "walkthroughs/3-easy-sleeping.txt"
+const hard_walkthrough: Str = embed "walkthroughs/1-hard-curled.txt"
+
+test "explain gives the reasoning and then the answer" with scenarios {
+  set_time_limit(120s)
   with_tool(() => {
-    result = run_command(arguments)
-    expect result.exit_code == 2 and result.stdout == "" and result.stderr != ""
+    for (options, stdout) in [
+      ("3", easy_walkthrough),
+      ("3 --grade easy --pose sleeping", easy_walkthrough),
+      ("1 --grade hard --pose curled", hard_walkthrough),
+    ] {
+      expect run_command("explain {options}") == CommandResult { stdout }
+    }
   })
 }
+
+// What `hint` says of marks that it accepts.
 
 fn expect_hint(arguments: Str, lines: Str) {
   with_tool(() => {
     expect run_command("hint {arguments}") == CommandResult { stdout: "{lines}\n" }
   })
+}
+
+test "a hint from a blank page is the first step of explain" with scenarios {
+  expect_hint(
+    "1 --pose standing",
+    "No. 1 · easy · standing\nRight so far. Squares to go: 64.\nOnly the 15th piece can get F4.",
+  )
+}
+
+test "a hint has just the steps that its last one needs" with scenarios {
+  expect_hint(
+    "14 14:F4 1:d2-c2 2:A9,A10-C10 8:F8,G8 8:G8-G9,H9 11:A2 13:C6,b7",
+    """
+      No. 14 · easy · resting
+      Right so far. Squares to go: 53.
+      The 6th piece can't have G3 G4 H4 I4 J4 K4, or it would strike a waiting piece.
+      The 9th piece can't have H4 L5 L6 L7 L8 L9, or it would strike a waiting piece.
+      Only the 12th piece can get L5.
+      """,
+  )
+}
+
+test "a hint can rest on clay that only later pieces can get" with scenarios {
+  set_time_limit(120s)
+  pencilled = "1:H10,I10,J10,K10,L10,K11 2:L1,L2,L3 3:G8,G9,H9,G10,G11,H11,I11 4:J1,K1"
+    + " 5:A8,A9,B9,C9 6:D10,E10,F10,C11,D11,E11,F11 7:L5,L6,L7,L9 8:J3 9:J4,J5,K5,K6 10:F8,D9,F9"
+    + " 11:A10,B10,C10 12:A1,C1,A2,C2,A3,A4,A5,A6 13:H3,F4,G4,H4,I4 14:E1,F1,G1,D2,E2"
+    + " 15:B4,C5,B6,C6,B7,B8 16:I9,J9"
+  expect_hint(
+    "570 -g medium {pencilled}",
+    """
+      No. 570 · medium · resting
+      Right so far. Squares to go: 7.
+      The 8th piece can't have I3, or it would strike clay that only later pieces can get.
+      Only the 13th piece can get I3.
+      """,
+  )
+}
+
+test "a nudge names just the piece of the hint's last step" with scenarios {
+  set_time_limit(120s)
+  pencilled = "1:J1,K1 2:A5-A7,A9-A11 3:D11,F11 4:K11 5:C10 6:A1,C1-E1,A2,B2 7:F7-E8,E9,E10"
+    + " 9:I2,I3 10:H8,I8,H9 11:C8,D9 12:J5"
+  expect_hint(
+    "15 --grade medium --nudge {pencilled}",
+    "No. 15 · medium · sleeping\nRight so far. Squares to go: 30.\nLook at the 1st piece.",
+  )
+}
+
+test "a mark's numbers may have leading zeros" with scenarios {
+  expect_hint(
+    "1 -p standing 015:F04 01:H01-J1",
+    "No. 1 · easy · standing\nRight so far. Squares to go: 60.\nOnly the 9th piece can get C2.",
+  )
 }
 
 test "hint lists just the mistakes, and a nudge just their pieces" with scenarios {
@@ -122,6 +209,14 @@ test "hint lists just the mistakes, and a nudge just their pieces" with scenario
   )
 }
 
+test "hint checks the marks on a curled puzzle" with scenarios {
+  set_time_limit(120s)
+  expect_hint(
+    "5 --pose curled --nudge 3:a1-a9 1:A1-I1",
+    "No. 5 · easy · curled\nLook again at the 1st piece.\nLook again at the 3rd piece.",
+  )
+}
+
 test "hint says when every seam is right" with scenarios {
   seams = "1:H1,I1,J1 2:K1,L1,L2,L3 3:K2,K3 4:K5,L5,L6,L7,L8 5:A8,C8,A9,B9,C9,A10,B10"
     + " 6:A5,B5,A6,B6,C6 7:J2,J3,I4,J4 8:A3,B4 9:B1,C1,D1,A2,C2,D2 10:C10,E10,F10,G10"
@@ -142,152 +237,6 @@ test "a thumbprint counts as marked, even for a nudge" with scenarios {
   )
 }
 
-test "a mark's numbers may have leading zeros" with scenarios {
-  expect_hint(
-    "1 -p standing 015:F04 01:H01-J1",
-    "No. 1 · easy · standing\nRight so far. Squares to go: 60.\nOnly the 9th piece can get C2.",
-  )
-}
-
-test "a hint can rest on clay that only later pieces can get" with scenarios {
-  set_time_limit(120s)
-  pencilled = "1:H10,I10,J10,K10,L10,K11 2:L1,L2,L3 3:G8,G9,H9,G10,G11,H11,I11 4:J1,K1"
-    + " 5:A8,A9,B9,C9 6:D10,E10,F10,C11,D11,E11,F11 7:L5,L6,L7,L9 8:J3 9:J4,J5,K5,K6 10:F8,D9,F9"
-    + " 11:A10,B10,C10 12:A1,C1,A2,C2,A3,A4,A5,A6 13:H3,F4,G4,H4,I4 14:E1,F1,G1,D2,E2"
-    + " 15:B4,C5,B6,C6,B7,B8 16:I9,J9"
-  expect_hint(
-    "570 -g medium {pencilled}",
-    """
-      No. 570 · medium · resting
-      Right so far. Squares to go: 7.
-      The 8th piece can't have I3, or it would strike clay that only later pieces can get.
-      Only the 13th piece can get I3.
-      """,
-  )
-}
-
-test "a bad mark is quoted, and nothing else is printed" with scenarios {
-  (mark, complaint) = each(
-    ("9:A1-C2", "includes a square that isn't clay"),
-    ("16:a1", "names no piece"),
-    ("-1:A1,", "isn't written like 2:A1-D1,A9"),
-  )
-  with_tool(() => {
-    expect run_command("hint 1 --pose standing 2:L5 {mark}") == CommandResult {
-      exit_code: 2,
-      stderr: "buffalo: No. 1 · easy · standing: the mark \"{mark}\" {complaint}\n",
-    }
-  })
-}
-
-// The complaint quotes a mark that was typed like this, and is malformed, as `quoted`.
-fn expect_quoted(typed: Str, quoted: Str) {
-  with_tool(() => {
-    expect run_command(shlex.join(["hint", "3", typed])) == CommandResult {
-      exit_code: 2,
-      stderr: "buffalo: No. 3 · easy · sleeping:"
-        + " the mark \"{quoted}\" isn't written like 2:A1-D1,A9\n",
-    }
-  })
-}
-
-test "a line break in a mark is escaped once" with scenarios {
-  expect_quoted("4:A1\nB1", `4:A1\x0aB1`)
-}
-
-test "a backslash in a mark shows as it was typed" with scenarios {
-  expect_quoted(`4:A1\B1`, `4:A1\B1`)
-}
-
-// Each character shows as itself, but for one that could break the line or act on a terminal, whose
-// bytes are spelled out. A tab does neither.
-fn expect_shown(typed: Str) {
-  var quoted = ""
-  for char in typed.chars {
-    if char.is_unsafe_to_print() and char != '\t' {
-      for byte in "{char}".bytes { quoted += `\x` + byte.hex(2) }
-    } else {
-      quoted.push_char(char)
-    }
-  }
-
-  expect_quoted("?{typed}", "?{quoted}")
-}
-
-// No command line can hold a NUL.
-type Typed = Text where not it.has(0)
-
-test "whatever is in a mark, it's quoted as typed, on one line" (typed: Typed) with scenarios {
-  set_time_limit(120s)
-  expect_shown(typed)
-}
-
-test "a mark with all of ASCII, with other line breaks or of great length is quoted as typed"
-    with scenarios {
-  ascii = List.filled_by(127, at => "{Char(u8(at + 1))}").join("")
-  expect_shown(each(ascii, "é\u{85}\u{2028}\u{202e}", `\x0a"`.repeat(1000)))
-}
-
-test "a hint from a blank page is the first step of explain" with scenarios {
-  expect_hint(
-    "1 --pose standing",
-    "No. 1 · easy · standing\nRight so far. Squares to go: 64.\nOnly the 15th piece can get F4.",
-  )
-}
-
-test "a nudge names just the piece of the hint's last step" with scenarios {
-  set_time_limit(120s)
-  pencilled = "1:J1,K1 2:A5-A7,A9-A11 3:D11,F11 4:K11 5:C10 6:A1,C1-E1,A2,B2 7:F7-E8,E9,E10"
-    + " 9:I2,I3 10:H8,I8,H9 11:C8,D9 12:J5"
-  expect_hint(
-    "15 --grade medium --nudge {pencilled}",
-    "No. 15 · medium · sleeping\nRight so far. Squares to go: 30.\nLook at the 1st piece.",
-  )
-}
-
-test "a hint has just the steps that its last one needs" with scenarios {
-  expect_hint(
-    "14 14:F4 1:d2-c2 2:A9,A10-C10 8:F8,G8 8:G8-G9,H9 11:A2 13:C6,b7",
-    """
-      No. 14 · easy · resting
-      Right so far. Squares to go: 53.
-      The 6th piece can't have G3 G4 H4 I4 J4 K4, or it would strike a waiting piece.
-      The 9th piece can't have H4 L5 L6 L7 L8 L9, or it would strike a waiting piece.
-      Only the 12th piece can get L5.
-      """,
-  )
-}
-
-test "a curled puzzle's pages are named and headed like the others" with scenarios {
-  set_time_limit(120s)
-  with_tool(() => {
-    expect run_command("make pages --number 5 --pose curled")
-      == CommandResult { stdout: "buffalo-5-easy-curled.svg\nbuffalo-5-easy-curled-answer.svg\n" }
-    expect read_file("pages/buffalo-5-easy-curled.svg") is some(puzzle)
-      and puzzle.contains(">No. 5 · easy · curled<")
-      and puzzle.contains("buffalo hint 5 --grade easy --pose curled<")
-    expect read_file("pages/buffalo-5-easy-curled-answer.svg") is some(answer)
-      and answer.contains(">No. 5 · easy · curled<")
-    expect run_command("explain 5 -p curled").stdout
-      .starts_with("Let the Buffalo Go · No. 5 · easy · curled\n")
-  })
-}
-
-test "hint checks the marks on a curled puzzle" with scenarios {
-  set_time_limit(120s)
-  with_tool(() => {
-    expect run_command("hint 5 --pose curled --nudge 3:a1-a9 1:A1-I1") == CommandResult {
-      stdout: "No. 5 · easy · curled\nLook again at the 1st piece.\nLook again at the 3rd piece.\n",
-    }
-
-    expect run_command("hint 5 -p curled 1:A1-J9") == CommandResult {
-      exit_code: 2,
-      stderr: "buffalo: No. 5 · easy · curled:"
-        + " the mark \"1:A1-J9\" includes a square that isn't clay\n",
-    }
-  })
-}
-
 test "a hint for the wrong pose or grade says which puzzle it checked" with scenarios {
   set_time_limit(120s)
   (arguments, lines) = each(
@@ -299,18 +248,6 @@ test "a hint for the wrong pose or grade says which puzzle it checked" with scen
     ),
   )
   expect_hint(arguments, lines)
-}
-
-test "the complaint about a mark says which puzzle it was checked against" with scenarios {
-  set_time_limit(120s)
-  (mark, complaint) =
-    each(("4:A2-E2", "includes a square that isn't clay"), ("15:L9,M9", "names no piece"))
-  with_tool(() => {
-    expect run_command("hint 5 {mark}") == CommandResult {
-      exit_code: 2,
-      stderr: "buffalo: No. 5 · easy · walking: the mark \"{mark}\" {complaint}\n",
-    }
-  })
 }
 
 // Saves a puzzle's pages, and returns the name under the title, and a mark for each square of clay,
@@ -351,12 +288,75 @@ test "whatever hint makes of the marks, it names the puzzle as its page does" wi
   })
 }
 
-test "the help and the complaint about an unknown pose list all five" with scenarios {
-  names = "standing, walking, resting, sleeping, curled"
-  command = each("make", "explain", "hint")
+// Marks that `hint` refuses.
+
+const malformed = "isn't written like 2:A1-D1,A9"
+const no_piece = "names no piece"
+const not_clay = "includes a square that isn't clay"
+
+// The complaint names the puzzle and quotes the mark, and nothing else is printed.
+fn expect_refusal(arguments: Str, puzzle: Str, quoted: Str, fault: Str) {
   with_tool(() => {
-    expect run_command("{command} --help").stdout.contains(names)
-    result = run_command("{command} 5 --pose coiled")
-    expect result.exit_code == 2 and result.stdout == "" and result.stderr.contains(names)
+    expect run_command("hint {arguments}") == CommandResult {
+      exit_code: 2,
+      stderr: "buffalo: {puzzle}: the mark \"{quoted}\" {fault}\n",
+    }
   })
+}
+
+test "a bad mark is quoted, and nothing else is printed" with scenarios {
+  (mark, fault) = each(("9:A1-C2", not_clay), ("16:a1", no_piece), ("-1:A1,", malformed))
+  expect_refusal("1 --pose standing 2:L5 {mark}", "No. 1 · easy · standing", mark, fault)
+}
+
+test "the complaint about a mark says which puzzle it was checked against" with scenarios {
+  set_time_limit(120s)
+  (options, puzzle, mark, fault) = each(
+    ("5", "No. 5 · easy · walking", "4:A2-E2", not_clay),
+    ("5", "No. 5 · easy · walking", "15:L9,M9", no_piece),
+    ("5 -p curled", "No. 5 · easy · curled", "1:A1-J9", not_clay),
+  )
+  expect_refusal("{options} {mark}", puzzle, mark, fault)
+}
+
+// The complaint quotes a mark that was typed like this, and is malformed, as `quoted`.
+fn expect_quoted(typed: Str, quoted: Str) {
+  expect_refusal(shlex.join(["3", typed]), "No. 3 · easy · sleeping", quoted, malformed)
+}
+
+test "a line break in a mark is escaped once" with scenarios {
+  expect_quoted("4:A1\nB1", `4:A1\x0aB1`)
+}
+
+test "a backslash in a mark shows as it was typed" with scenarios {
+  expect_quoted(`4:A1\B1`, `4:A1\B1`)
+}
+
+// Each character shows as itself, but for one that could break the line or act on a terminal, whose
+// bytes are spelled out. A tab does neither.
+fn expect_shown(typed: Str) {
+  var quoted = ""
+  for char in typed.chars {
+    if char.is_unsafe_to_print() and char != '\t' {
+      for byte in "{char}".bytes { quoted += `\x` + byte.hex(2) }
+    } else {
+      quoted.push_char(char)
+    }
+  }
+
+  expect_quoted("?{typed}", "?{quoted}")
+}
+
+// No command line can hold a NUL.
+type Typed = Text where not it.has(0)
+
+test "whatever is in a mark, it's quoted as typed, on one line" (typed: Typed) with scenarios {
+  set_time_limit(120s)
+  expect_shown(typed)
+}
+
+test "a mark with all of ASCII, with other line breaks or of great length is quoted as typed"
+    with scenarios {
+  ascii = List.filled_by(127, at => "{Char(u8(at + 1))}").join("")
+  expect_shown(each(ascii, "é\u{85}\u{2028}\u{202e}", `\x0a"`.repeat(1000)))
 }
