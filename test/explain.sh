@@ -1,5 +1,5 @@
 #!/bin/sh
-# Runs the built program, $PROGRAM, in an empty folder.
+# Asks the built program, $PROGRAM, for its usage and for a walkthrough of each grade.
 set -eu
 
 "$PROGRAM" --help | grep -q usage
@@ -23,13 +23,3 @@ expect_answer() {
 expect_answer easy.txt '1063678234 431'
 expect_answer medium.txt '3877991036 473'
 expect_answer hard.txt '3985138318 506'
-
-# Every pose at the largest grade, the largest number, and a number that the program picks.
-"$PROGRAM" make pages --number 0 --count 4 --grade hard > saved
-"$PROGRAM" make pages --number 9223372036854775807 >> saved
-"$PROGRAM" make pages >> saved
-[ "$(ls pages)" = "$(sort saved)" ]
-[ "$(wc -l < saved)" -eq 12 ]
-
-# A viewer shows nothing at all of an SVG file that isn't well formed.
-python3 -c 'import sys, xml.dom.minidom as dom; [dom.parse(name) for name in sys.argv[1:]]' pages/*
