@@ -70,6 +70,21 @@ test "a curled puzzle's pages are named and headed like the others" with scenari
   })
 }
 
+test "the example in README.md prints what it shows" with scenarios {
+  set_time_limit(120s)
+  with_tool(() => {
+    expect run_command("make tmp/pages --number 14").stdout
+      == "buffalo-14-easy-resting.svg\nbuffalo-14-easy-resting-answer.svg\n"
+    command = "hint 14 --grade easy --pose resting"
+    expect run_command(command).stdout
+      == "No. 14 · easy · resting\nRight so far. Squares to go: 67.\n"
+        + "Only the 8th piece can get F8 G8.\n"
+    expect run_command("{command} 8:F8,G8").stdout
+      == "No. 14 · easy · resting\nRight so far. Squares to go: 65.\n"
+        + "Only the 13th piece can get C6.\n"
+  })
+}
+
 // Saving pages, with `make`.
 
 test "make saves the pages of consecutive puzzles, and names them" with scenarios {
