@@ -44,12 +44,12 @@ fn expect_legible_turn(piece_svg: Str, size: Int) {
 }
 
 fn expect_pieces(mold: Mold, svg: Str) {
-  pieces = pieces_of(svg)
+  (pieces, size) = (pieces_of(svg), square_size(scene_of(svg)))
   expect pieces.map(piece => reading.washed_squares(piece)) == mold.pieces
   for turn, piece in pieces {
     expect reading.thumbprints(piece) == [(turn + 1, mold.puzzle.thumbprints[turn])]
     expect reading.attribute(piece, "d") == paint.outline(mold.pieces[turn], 0, 12)
-    expect_legible_turn(piece, square_size(scene_of(svg)))
+    expect_legible_turn(piece, size)
   }
 }
 
